@@ -1,0 +1,23 @@
+# Notes
+
+## Open questions
+The spec is a short brief. These are the readings that the league should confirm.
+- **What is a fair share?** We take it as a percentage, set by the league, of the minutes that each
+  child was available. So a child who waited on the bench and was then injured, or whose match was
+  then abandoned, is still owed a share of the time that they waited.
+- **May a gap be filled between breaks?** "At the permitted breaks" and "always the right number of
+  players" conflict when a player has to come off between breaks, or a late child reaches a team
+  that is short. We keep the team full, and mark such a change in the plan.
+- **Does the daily limit apply only at tournaments?** We apply it on every day, so that forgetting
+  to mark a tournament can't overplay a child.
+- **Does extra time in one match excuse a shortfall in a later one?** We say no, since the promise
+  is about each match. Extra time only makes up for earlier shortfalls.
+
+## Rules that must always hold
+1. A drafted lineup has the right number of players and exactly one goalkeeper when enough children
+   are available. When there are too few, everyone who can play does.
+2. No plan takes a child over their daily limit, or plays a child who is injured or absent.
+3. Stoppages count as nobody's playing time.
+4. Time spent injured or absent never counts against the coach.
+5. A plan takes off a child who could play on only at a permitted break.
+6. Spare minutes go first to the children who are furthest behind over the season.
