@@ -1,7 +1,7 @@
-// What is known about a match apart from who plays: its periods and its stoppages.
+// What is known about a match apart from who plays: its periods, its stoppages and who is away.
 import json { Json }
 import time
-import ./clock { Length, Time }
+import ./clock { Length, Time, end_of_day, start_of_day }
 
 pub data Fixture is Json {
   date: time.Date,
@@ -12,6 +12,9 @@ pub data Fixture is Json {
   running_clock: Bool = false,
   // When the referee cut the match short, if they did.
   ended_at: Time? = none,
+  arrivals: List<Arrival> = [],
+  injuries: List<TimeAway> = [],
+  absences: List<TimeAway> = [],
 } where periods.size > 0, "a match needs at least one period"
 
 pub data Period is Json {
@@ -25,6 +28,12 @@ pub data Period is Json {
 pub data Stoppage is Json { from: Time, until: Time }
   where from.minute <= until.minute, "a stoppage can't end before it begins"
 
+pub data Arrival is Json { child: Text, at: Time }
+
+// With neither time given, it covers the whole match.
+pub data TimeAway is Json { child: Text, from: Time = start_of_day, until: Time = end_of_day }
+  where from.minute <= until.minute, "time away can't end before it begins"
+
 pub fn Fixture.kickoff(self) -> Time { @periods[0].start }
 
 pub fn Fixture.is_stopped(self, minute: Int) -> Bool {
@@ -32,4 +41,20 @@ pub fn Fixture.is_stopped(self, minute: Int) -> Bool {
     == any stoppage in @stoppages { stoppage.from.minute <= minute < stoppage.until.minute }
 
   @stoppages.any(stoppage => stoppage.from.minute <= minute < stoppage.until.minute)
+}
+
+// A child is available unless they have yet to arrive, are injured or are absent.
+pub fn Fixture.is_available(self, child: Str, minute: Int) -> Bool {
+  not @arrivals.any(arrival => arrival.child == child and minute < arrival.at.minute)
+    and not @injuries.any(injury => injury.covers(child, minute))
+    and not @absences.any(absence => absence.covers(child, minute))
+}
+
+fn TimeAway.covers(self, child: Str, minute: Int) -> Bool {
+  @child == child and @from.minute <= minute < @until.minute
+}
+
+// Every name that the fixture mentions.
+pub fn Fixture.names(self) -> List<Text> {
+  @arrivals.map(arrival => arrival.child) + (@injuries + @absences).map(away => away.child)
 }

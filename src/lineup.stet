@@ -1,0 +1,12 @@
+// Who is on the field, minute by minute.
+import ./clock { Minute }
+
+// The goalkeeper is one of the players. There is none only when the field is empty.
+pub data Lineup { players: List<Text>, keeper: Text? }
+
+// One minute of play, and the lineup for it.
+pub data Frame { minute: Minute, lineup: Lineup }
+
+pub fn Lineup.has(self, child: Str) -> Bool { @players.any(player => player == child) }
+
+pub fn Lineup.is_in_goal(self, child: Str) -> Bool { @keeper is some(keeper) and keeper == child }

@@ -1,0 +1,24 @@
+// Counts one child's minutes in one match.
+import ./fixture { Fixture }
+import ./lineup { Frame }
+
+// The minutes in goal are among those played.
+pub data Tally { available: Size, played: Size, in_goal: Size } where in_goal <= played <= available
+
+// A child who is away isn't playing, even if the coach never recorded taking them off.
+pub fn of(child: Str, fixture: Fixture, frames: [Frame]) -> Tally {
+  claim result.available == frames.count(frame => fixture.is_available(child, frame.minute))
+  claim result.played
+    == frames.count(frame => fixture.is_available(child, frame.minute) and frame.lineup.has(child))
+
+  var available = 0, played = 0, in_goal = 0
+  for frame in frames {
+    if not fixture.is_available(child, frame.minute) { continue }
+    available += 1
+    if not frame.lineup.has(child) { continue }
+    played += 1
+    if frame.lineup.is_in_goal(child) { in_goal += 1 }
+  }
+
+  Tally { available, played, in_goal }
+}
