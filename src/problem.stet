@@ -1,13 +1,25 @@
 // The mistakes that a record of a match can have.
 import ./clock { Time }
 
-pub type Problem = periods_overlap(start: Time) | past_midnight
+pub type Problem =
+  | periods_overlap(start: Time)
+  | past_midnight
+  | outside_match(at: Time)  // A substitution is before the kickoff or after the end.
+  | already_on(child: Text, at: Time)
+  | not_on(child: Text, at: Time)
+  | too_many_players(at: Time)
+  | no_keeper(at: Time)
 
 pub Problem is Shown {
   fn text(self) -> Text {
     match self {
       :periods_overlap(start) => "the period at {start} starts before the one before it has ended"
       :past_midnight => "the match runs past midnight"
+      :outside_match(at) => "the substitution at {at} isn't during the match"
+      :already_on(child, at) => "{child} is already on the field at {at}"
+      :not_on(child, at) => "{child} isn't on the field at {at}"
+      :too_many_players(at) => "there are too many players on the field at {at}"
+      :no_keeper(at) => "nobody is in goal at {at}"
     }
   }
 }
