@@ -1,0 +1,46 @@
+// All that a coach supplies: the policy, the children and the matches.
+import format
+import json { Json }
+import time
+import ./clock { Length }
+import ./fixture { Fixture }
+import ./guarantee { Policy }
+import ./sheet { TeamSheet }
+
+pub data Season is Json {
+  policy: Policy,
+  children: List<Child>,
+  matches: List<PlayedMatch> = [],  // These may be in any order.
+}
+  where Set.of(children.map(child => child.name)).size == children.size,
+    "two children have the same name"
+
+pub data Child is Json {
+  name: Text,
+  daily_limit: Length? = none,  // If the league has one too, the lower applies.
+  joined: time.Date? = none,    // The first day on the team.
+  left: time.Date? = none,      // The last day on the team.
+}
+  where not name.is_blank(), "a child needs a name",
+    if joined is some(first) and left is some(last) { first <= last },
+    "a child can't leave before joining"
+
+pub data PlayedMatch is Json { fixture: format.Flat<Fixture>, sheet: format.Flat<TeamSheet> }
+
+// An unknown field is refused, since a misspelled `daily_limit` would otherwise mean no limit.
+pub fn read(source: [u8]) -> Season fails json.Error { json.decode_strict<Season>(source) }
+
+// The children who are on the team on that day.
+pub fn Season.squad(self, date: time.Date) -> List<Child> {
+  @children.filter(child => (child.joined else date) <= date <= (child.left else date))
+}
+
+pub fn Child.limit_under(self, policy: Policy) -> Length? {
+  claim (result is none) == (@daily_limit is none and policy.daily_limit is none)
+  claim if @daily_limit is some(own) { result is some(limit) and limit <= own }
+  claim if policy.daily_limit is some(league) { result is some(limit) and limit <= league }
+  claim result == @daily_limit or result == policy.daily_limit
+
+  own = @daily_limit else return policy.daily_limit
+  min(own, policy.daily_limit else own)
+}
