@@ -2,6 +2,7 @@
 import json
 import ./clock { Time }
 import ./fixture { Fixture }
+import ./season { Season }
 
 pub fn at(text: Str) -> Time { Time.read(text) else panic("a test's time is valid") }
 
@@ -17,4 +18,31 @@ pub fn two_halves(more: Str = "") -> Fixture {
 
 pub fn fixture_from(fields: Str) -> Fixture {
   json.decode_strict<Fixture>("\{\"date\": \"2027-03-06\", {fields}}")
+}
+
+// Ana, Ben, Cy and Di, in a team of two with a guarantee of half of each match. `policy` is any
+// other fields of the policy, and `more` any other fields of the season, each after a comma.
+pub fn four_children(matches: [Text], policy: Str = "", more: Str = "") -> Season {
+  season.read("""
+    \{
+      "policy": \{"team_size": 2, "guarantee_percent": 50{policy}},
+      "children": [\{"name": "Ana"}, \{"name": "Ben"}, \{"name": "Cy"}, \{"name": "Di"}],
+      "matches": [{matches.join(", ")}]{more}
+    }
+    """)
+}
+
+// A match in March of one 40-minute period, with a break every 10 minutes.
+pub fn match_on(day: Int, start: Str, more: Str = "") -> Text {
+  period = "\{\"start\": \"{start}\", \"minutes\": 40, \"breaks\": [10, 20, 30]}"
+  "\{\"date\": \"2027-03-{day.zero_pad(2)}\", \"periods\": [{period}]{more}}"
+}
+
+// The same, with two children who play all of it. The first is in goal.
+pub fn played_by(keeper: Str, other: Str, day: Int, start: Str = "10:00", more: Str = "") -> Text {
+  match_on(
+    day,
+    start,
+    ", \"starters\": [\"{keeper}\", \"{other}\"], \"keeper\": \"{keeper}\"{more}",
+  )
 }

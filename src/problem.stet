@@ -1,9 +1,19 @@
 // The mistakes that a record of a match can have.
+import time
 import ./clock { Time }
+
+// A problem, and the match that has it.
+pub data BadMatch { date: time.Date, kickoff: Time, problem: Problem }
+
+pub BadMatch is Shown {
+  fn text(self) -> Text { "the match on {@date} at {@kickoff}: {@problem}" }
+}
 
 pub type Problem =
   | periods_overlap(start: Time)
   | past_midnight
+  | before_last_match_ended
+  | not_on_team(child: Text)
   | outside_match(at: Time)  // A substitution is before the kickoff or after the end.
   | already_on(child: Text, at: Time)
   | not_on(child: Text, at: Time)
@@ -15,6 +25,8 @@ pub Problem is Shown {
     match self {
       :periods_overlap(start) => "the period at {start} starts before the one before it has ended"
       :past_midnight => "the match runs past midnight"
+      :before_last_match_ended => "it starts before another recorded match has ended"
+      :not_on_team(child) => "{child} isn't on the team that day"
       :outside_match(at) => "the substitution at {at} isn't during the match"
       :already_on(child, at) => "{child} is already on the field at {at}"
       :not_on(child, at) => "{child} isn't on the field at {at}"

@@ -1,0 +1,78 @@
+import ./helpers { at, four_children, played_by }
+
+fn Report.behind(self) -> List<Minutes> { @standings.values().map(standing => standing.behind) }
+
+fn MatchReport.shortfalls(self) -> List<Minutes> { @lines.map(line => line.shortfall) }
+
+test "children who sat out are short, and a late one less so" {
+  late = `, "arrivals": [{"child": "Di", "at": "10:25"}]`
+  report = check(four_children([played_by("Ana", "Ben", 6, more: late)]))
+  expect report.matches[0].shortfalls() == [0, 0, 20, 7.5]
+}
+
+test "a shortfall stays until it is made up, whatever order the matches are listed in" {
+  report = check(four_children([played_by("Ana", "Cy", 13), played_by("Ana", "Ben", 6)]))
+  expect report.matches.map(played => played.date.day) == [6, 13]
+  expect report.behind() == [0, 20, 0, 40]
+  expect report.standings.get("Ana")
+    == Standing { available: 80, played: 80, in_goal: 80, credited: 80 }
+}
+
+test "a missed match changes nothing in a child's standing" {
+  first = played_by("Ana", "Ben", 6)
+  missed = played_by("Ana", "Ben", 13, more: `, "absences": [{"child": "Di"}]`)
+  expect check(four_children([first, missed])).standings.get("Di")
+    == check(four_children([first])).standings.get("Di")
+}
+
+test "a shortened match owes less" {
+  report = check(four_children([played_by("Ana", "Ben", 6, more: `, "ended_at": "10:12"`)]))
+  expect report.behind() == [0, 0, 6, 6]
+}
+
+test "a daily limit covers all of one day's matches, and starts again the next day" {
+  matches = [
+    played_by("Ana", "Ben", 6),
+    played_by("Ana", "Cy", 6, "12:00"),
+    played_by("Ana", "Cy", 7),
+  ]
+  report = check(four_children(matches, `, "daily_limit": 50`))
+  expect report.matches.map(played => played.lines[0].over_daily_limit) == [0, 30, 0]
+  expect report.matches[1].shortfalls() == [0, 10, 0, 20]
+}
+
+test "too long in goal is reported" {
+  report = check(four_children([played_by("Ana", "Ben", 6)], `, "goal_limit": 25`))
+  expect report.matches[0].lines.map(line => line.over_goal_limit) == [15, 0, 0, 0]
+}
+
+test "a child is owed nothing from before they joined, and can't have played then" {
+  var team = four_children([played_by("Ana", "Ben", 6), played_by("Ana", "Ben", 13)])
+  team.children[3].joined = time.Date { year: 2027, month: 3, day: 7 }
+  expect check(team).behind() == [0, 0, 40, 20]
+
+  team.children[1].joined = team.children[3].joined
+  expect check(team) fails BadMatch { problem: :not_on_team("Ben"), .. }
+}
+
+test "a misspelled name is refused wherever it is" {
+  more = each(
+    `, "arrivals": [{"child": "Dee", "at": "10:05"}]`,
+    `, "injuries": [{"child": "Dee"}]`,
+    `, "absences": [{"child": "Dee"}]`,
+    `, "substitutions": [{"at": "10:05", "off": ["Ben"], "on": ["Dee"]}]`,
+  )
+  expect check(four_children([played_by("Ana", "Ben", 6, more: more)])) fails BadMatch {
+    problem: :not_on_team("Dee"),
+    ..,
+  }
+}
+
+test "matches may follow each other, but not overlap" {
+  first = played_by("Ana", "Ben", 6)
+  expect check(four_children([first, played_by("Cy", "Di", 6, "10:40")])).matches.size == 2
+  expect check(four_children([
+    first,
+    played_by("Cy", "Di", 6, each("10:00", "10:39")),
+  ])) fails BadMatch { problem: :before_last_match_ended, .. }
+}
