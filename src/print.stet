@@ -1,0 +1,72 @@
+// Lays out reports as plain text.
+import unicode
+import ./guarantee { Minutes }
+import ./report { Line, MatchReport, Report }
+
+pub fn season_report(checked: Report) -> Text {
+  (checked.matches.map(match_table) + [standings_table("Season", checked)]).join("\n")
+}
+
+fn match_table(played: MatchReport) -> Text {
+  var rows: List<List<Text>> = [
+    ["Child", "Available", "Played", "In goal", "Credited", "Owed", "Short"],
+  ]
+  for line in played.lines {
+    rows.push([
+      line.child,
+      "{line.tally.available}",
+      "{line.tally.played}",
+      "{line.tally.in_goal}",
+      number(line.credited),
+      number(line.owed),
+      number_or_dash(line.shortfall),
+      limits_broken(line),
+    ])
+  }
+
+  "{played.date} {played.kickoff}, {minutes(played.minutes)} of play\n{columns(rows)}"
+}
+
+fn limits_broken(line: Line) -> Text {
+  var notes = List<Text>()
+  if line.over_daily_limit > 0 {
+    notes.push("{minutes(line.over_daily_limit)} over the daily limit")
+  }
+
+  if line.over_goal_limit > 0 {
+    notes.push("{minutes(line.over_goal_limit)} too long in goal")
+  }
+
+  notes.join(", ")
+}
+
+fn standings_table(title: Str, checked: Report) -> Text {
+  var rows: List<List<Text>> = [["Child", "Available", "Played", "In goal", "Credited", "Behind"]]
+  for child, standing in checked.standings {
+    rows.push([
+      child,
+      "{standing.available}",
+      "{standing.played}",
+      "{standing.in_goal}",
+      number(standing.credited),
+      number_or_dash(standing.behind),
+    ])
+  }
+
+  "{title}\n{columns(rows)}"
+}
+
+// The first row has the headings. After the name, each column with a heading holds numbers.
+fn columns(rows: [List<Text>]) -> Text {
+  alignments =
+    List.filled_by(rows[0].size, column => if column == 0 { unicode.Align.left } else { :right })
+  unicode.format_table(rows, alignments)
+}
+
+fn minutes(count: Int) -> Text { count.with_noun("minute", "minutes") }
+
+fn number(amount: Minutes) -> Text { amount.text().without_trailing_zeros() }
+
+fn number_or_dash(amount: Minutes) -> Text {
+  if amount == 0 { "-" } else { number(amount) }
+}
