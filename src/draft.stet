@@ -1,0 +1,142 @@
+// Turns the lineups that are wanted at the breaks into a lineup for every minute. The rules of a
+// plan are kept here, whatever is wanted, so the search that chooses those lineups needs no proof.
+import ./clock { Length }
+import ./fixture { Fixture }
+import ./guarantee { TeamSize }
+import ./lineup { Frame, Lineup }
+import ./timeline { Tick }
+
+// The children who may be picked, and the most minutes that each may play. When a gap has to be
+// filled, the earlier ones are asked first.
+pub type Allowances = Map<Text, Length>
+
+// `wanted` has a lineup for each break, by its minute.
+pub fn frames(
+  fixture: Fixture,
+  ticks: [Tick],
+  team_size: TeamSize,
+  allowances: Allowances,
+  wanted: Map<Int, Lineup>,
+) -> List<Frame> {
+  claim result.map(frame => frame.minute) == ticks.map(tick => tick.minute)
+  claim every child, allowance in allowances { played(result, child) <= allowance }
+  claim every at in 0..result.size {
+    keeps_rules(fixture, ticks[at], team_size, allowances, result[..at], result[at].lineup)
+  }
+
+  var drafted = List<Frame>(), left = copy allowances, lineup = Lineup { players: [], keeper: none }
+  for now, tick in ticks {
+    invariant drafted.size == now and lineup.players.size <= team_size
+    invariant if drafted.last() is some(last) { last.lineup == lineup }
+    invariant every child: Text { left.has(child) == allowances.has(child) }
+    invariant every child, minutes in left { minutes == allowances[child] - played(drafted, child) }
+    invariant every at in 0..now {
+      keeps_rules(fixture, ticks[at], team_size, allowances, drafted[..at], drafted[at].lineup)
+    }
+
+    ready =
+      left.keys().filter(child => left[child] > 0 and fixture.is_available(child, tick.minute))
+    if tick.is_break {
+      lineup = wanted.get(tick.minute) else panic("each break has a lineup")
+    }
+
+    lineup = nearest_lineup(lineup, ready, team_size)
+    prove every child: Text {
+      ready.has(child) == can_play(fixture, tick, allowances, drafted, child)
+    }
+
+    prove keeps_rules(fixture, tick, team_size, allowances, drafted, lineup)
+    spec before = drafted
+    for child, edit minutes in left {
+      if lineup.has(child) { minutes -= 1 }
+    }
+
+    drafted.push(Frame { minute: tick.minute, lineup })
+    prove drafted[..now] == before
+    prove every at in 0..now { drafted[..at] == before[..at] and drafted[at] == before[at] }
+  }
+
+  drafted
+}
+
+pub spec fn played(drafted: [Frame], child: Text) -> Int {
+  drafted.count(frame => frame.lineup.players.has(child))
+}
+
+// Whether a child is in the squad, is there, and has minutes left after the frames so far.
+spec fn can_play(
+  fixture: Fixture,
+  tick: Tick,
+  allowances: Allowances,
+  so_far: [Frame],
+  child: Text,
+) -> Bool {
+  allowances.get(child) is some(allowance)
+    and played(so_far, child) < allowance
+    and fixture.is_available(child, tick.minute)
+}
+
+// What must hold of the lineup for one minute, after the frames so far.
+pub spec fn keeps_rules(
+  fixture: Fixture,
+  tick: Tick,
+  team_size: Int,
+  allowances: Allowances,
+  so_far: [Frame],
+  lineup: Lineup,
+) -> Bool {
+  all_can_play = every child in lineup.players {
+    can_play(fixture, tick, allowances, so_far, child)
+  }
+
+  nobody_is_spare = every child, _ in allowances {
+    if can_play(fixture, tick, allowances, so_far, child) { lineup.players.has(child) }
+  }
+
+  nobody_is_taken_off = if so_far.last() is some(before) {
+    every child in before.lineup.players {
+      if can_play(fixture, tick, allowances, so_far, child) { lineup.players.has(child) }
+    }
+  }
+
+  is_legal(lineup, team_size)
+    and all_can_play
+    and (lineup.players.size == team_size or nobody_is_spare)
+    and (tick.is_break or nobody_is_taken_off)
+}
+
+// There aren't too many players, none is counted twice, and one of them is in goal.
+spec fn is_legal(lineup: Lineup, team_size: Int) -> Bool {
+  lineup.players.size <= team_size
+    and (every i in 0..lineup.players.size { not lineup.players[..i].has(lineup.players[i]) })
+    and if lineup.keeper is some(keeper) {
+      lineup.players.has(keeper)
+    } else {
+      lineup.players.size == 0
+    }
+}
+
+// Keeps as much of the wanted lineup as is ready to play, and fills it up from the others who are.
+fn nearest_lineup(wanted: Lineup, ready: [Text], team_size: TeamSize) -> Lineup {
+  claim is_legal(result, team_size)
+  claim every child in result.players { ready.has(child) }
+  claim result.players.size == team_size or every child in ready { result.players.has(child) }
+  claim if wanted.players.size <= team_size {
+    every child in wanted.players {
+      if ready.has(child) { result.players.has(child) }
+    }
+  }
+
+  var players = List<Text>()
+  for child in wanted.players {
+    if players.size < team_size and ready.has(child) { players.push_unique(child) }
+  }
+
+  for child in ready {
+    if players.size < team_size { players.push_unique(child) }
+  }
+
+  // If the keeper can't play, whoever came on last takes over.
+  keeper = if wanted.keeper is some(child) and players.has(child) { child } else { players.last() }
+  Lineup { players, keeper }
+}

@@ -1,0 +1,40 @@
+import ./clock { Time }
+import ./helpers { at, two_halves }
+import ./timeline
+
+// Drafts a team of two in which Ana, in goal, and Ben are wanted at every break. Returns each new
+// lineup and its time.
+fn changes(fixture: Fixture, allowances: [(Text, Length)]) -> List<Text> {
+  ticks = timeline.of(fixture).ticks
+  wanted =
+    Map.of(ticks, tick => (Int(tick.minute), Lineup { players: ["Ana", "Ben"], keeper: "Ana" }))
+  var drafted = frames(fixture, ticks, 2, Map.of_pairs(allowances), wanted)
+  drafted.dedup_by(frame => frame.lineup)
+  drafted.map(frame => {
+    players = frame.lineup.players.sorted().join(" ")
+    "{Time { minute: frame.minute }} {players}, goal {frame.lineup.keeper else "empty"}"
+  })
+}
+
+test "the wanted lineup plays if it can" {
+  expect changes(two_halves(), [("Cy", 40), ("Ana", 40), ("Ben", 40)])
+    == ["10:00 Ana Ben, goal Ana"]
+}
+
+test "a child comes off at their limit, and is replaced" {
+  expect changes(two_halves(), [("Ana", 13), ("Ben", 40), ("Cy", 40)])
+    == ["10:00 Ana Ben, goal Ana", "10:13 Ben Cy, goal Cy"]
+}
+
+test "a late child waits for a break, unless the team is short" {
+  fixture = two_halves(`"arrivals": [{"child": "Ben", "at": "10:03"}]`)
+  expect changes(fixture, [("Ana", 40), ("Ben", 40), ("Cy", 40)])
+    == ["10:00 Ana Cy, goal Ana", "10:10 Ana Ben, goal Ana"]
+  expect changes(fixture, [("Ana", 40), ("Ben", 40)])
+    == ["10:00 Ana, goal Ana", "10:03 Ana Ben, goal Ana"]
+}
+
+test "the team plays short sooner than break a limit" {
+  expect changes(two_halves(), [("Ana", 0), ("Ben", 5)])
+    == ["10:00 Ben, goal Ben", "10:05 , goal empty"]
+}
