@@ -1,0 +1,64 @@
+// Says how bad a rota is for one child. A rota's cost is the sum over its children.
+import ./clock { Length }
+import ./guarantee { Policy }
+import ./report { Standing }
+import ./tally { Tally }
+
+// What the planner knows about a child before the match.
+pub data Entrant { standing: Standing, allowance: Length, available: Size }
+
+// The minutes that a rota gives a child. `missed` are those for which they won't be there, and
+// aren't among the `minutes`.
+pub data Duty { minutes: Int = 0, in_goal: Int = 0, missed: Int = 0, missed_in_goal: Int = 0 }
+
+// Costs are compared a field at a time, so each of these matters more than all those below it. A
+// square makes it better to help whoever is worst off.
+pub data Cost {
+  gaps: i128 = 0,  // Minutes that the child can't play, which force a change between breaks.
+  goal_gaps: i128 = 0,  // Those of them that may be in goal.
+  over_goal_limit: i128 = 0,  // Minutes over the limit, squared.
+  left_out: i128 = 0,  // 1 if the child is owed time and gets none at all.
+  shortfall: i128 = 0,  // In this match.
+  behind: i128 = 0,  // Over the season, after this match, squared.
+  uneven_share: i128 = 0,  // The sum is least if all have the same share of their available time.
+  time_in_goal: i128 = 0,  // Over the season, squared.
+}
+
+pub Cost is Ordered
+
+pub fn of(policy: Policy, entrant: Entrant, duty: Duty) -> Cost {
+  played = min(duty.minutes, entrant.allowance)
+  minutes = Tally { available: entrant.available, played, in_goal: min(duty.in_goal, played) }
+  after = entrant.standing.after(policy, minutes, entrant.allowance)
+  over_limit = duty.minutes - played
+  Cost {
+    gaps: duty.missed + over_limit,
+    goal_gaps: duty.missed_in_goal + min(duty.in_goal, over_limit),
+    over_goal_limit: square(policy.over_goal_limit(minutes.in_goal)),
+    left_out: if played == 0 and policy.owed(minutes, entrant.allowance) > 0 { 1 } else { 0 },
+    shortfall: policy.shortfall(minutes, entrant.allowance).units,
+    behind: square(after.behind.units),
+    uneven_share: if after.available == 0 {
+      0
+    } else {
+      square(after.credited.units) / after.available
+    },
+    time_in_goal: square(after.in_goal),
+  }
+}
+
+fn square(n: Int) -> i128 { i128(n) * n }
+
+// Returns this sum with one of its terms changed.
+pub fn Cost.replacing(self, before: Cost, after: Cost) -> Cost {
+  Cost {
+    gaps: @gaps - before.gaps + after.gaps,
+    goal_gaps: @goal_gaps - before.goal_gaps + after.goal_gaps,
+    over_goal_limit: @over_goal_limit - before.over_goal_limit + after.over_goal_limit,
+    left_out: @left_out - before.left_out + after.left_out,
+    shortfall: @shortfall - before.shortfall + after.shortfall,
+    behind: @behind - before.behind + after.behind,
+    uneven_share: @uneven_share - before.uneven_share + after.uneven_share,
+    time_in_goal: @time_in_goal - before.time_in_goal + after.time_in_goal,
+  }
+}

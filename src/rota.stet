@@ -1,0 +1,83 @@
+// Chooses who should play, and who should keep goal, in each spell between two breaks.
+import ./cost { Cost, Duty, Entrant }
+import ./guarantee { Policy }
+
+pub type Role = bench | outfield | goal
+
+// `present` is how many of the spell's minutes each child is available for.
+pub data Spell { minutes: Size, present: List<Size> }
+
+// Children and spells are known by their positions.
+type Rota {
+  policy: Policy,
+  entrants: List<Entrant>,
+  spells: List<Spell>,
+  roles: List<List<Role>>,  // By spell, and then by child.
+  duties: List<Duty>,
+  costs: List<Cost>,
+  total: Cost,
+}
+
+// Returns each child's role in each spell.
+pub fn choose(policy: Policy, entrants: [Entrant], spells: [Spell]) -> List<List<Role>> {
+  var rota = Rota.all_on_bench(policy, entrants, spells)
+  for spell in 0..spells.size { rota.fill(spell) }
+  rota.roles
+}
+
+fn Rota.all_on_bench(policy: Policy, entrants: [Entrant], spells: [Spell]) -> Rota {
+  costs = entrants.map(entrant => cost.of(policy, entrant, Duty {}))
+  var total = Cost {}
+  for each_cost in costs { total = total.replacing(Cost {}, each_cost) }
+  Rota {
+    policy,
+    entrants,
+    spells,
+    roles: spells.map(_ => List.filled(entrants.size, Role.bench)),
+    duties: List.filled(entrants.size, Duty {}),
+    costs,
+    total,
+  }
+}
+
+// Gives an empty spell to the children who would gain the most by it.
+fn Rota.fill(edit self, spell: Int) {
+  children = List.filled_by(@entrants.size, child => child)
+  neediest = children.sorted_by(child => @total_if(spell, child, :outfield))
+  players = neediest.first_items(@policy.team_size)
+  for child in players { @assign(spell, child, :outfield) }
+  if players.min_by(child => @total_if(spell, child, :goal)) is some(keeper) {
+    @assign(spell, keeper, :goal)
+  }
+}
+
+fn Rota.total_if(self, spell: Int, child: Int, role: Role) -> Cost {
+  @total.replacing(@costs[child], cost.of(@policy, @entrants[child], @duty_if(spell, child, role)))
+}
+
+fn Rota.duty_if(self, spell: Int, child: Int, role: Role) -> Duty {
+  before = @roles[spell][child]
+  playing_change = one_if(role != :bench) - one_if(before != :bench)
+  goal_change = one_if(role == :goal) - one_if(before == :goal)
+  present = @spells[spell].present[child]
+  missed = @spells[spell].minutes - present
+  duty = @duties[child]
+  Duty {
+    minutes: duty.minutes + playing_change * present,
+    in_goal: duty.in_goal + goal_change * present,
+    missed: duty.missed + playing_change * missed,
+    missed_in_goal: duty.missed_in_goal + goal_change * missed,
+  }
+}
+
+fn one_if(condition: Bool) -> Int {
+  if condition { 1 } else { 0 }
+}
+
+fn Rota.assign(edit self, spell: Int, child: Int, role: Role) {
+  @duties[child] = @duty_if(spell, child, role)
+  @roles[spell][child] = role
+  new_cost = cost.of(@policy, @entrants[child], @duties[child])
+  @total = @total.replacing(@costs[child], new_cost)
+  @costs[child] = new_cost
+}
