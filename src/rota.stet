@@ -1,4 +1,7 @@
 // Chooses who should play, and who should keep goal, in each spell between two breaks.
+part search
+
+import random
 import ./cost { Cost, Duty, Entrant }
 import ./guarantee { Policy }
 
@@ -18,11 +21,20 @@ type Rota {
   total: Cost,
 }
 
-// Returns each child's role in each spell.
-pub fn choose(policy: Policy, entrants: [Entrant], spells: [Spell]) -> List<List<Role>> {
+// This takes about a second, and is more than a search for an ordinary match uses.
+pub const default_effort = 10_000_000
+
+// Returns each child's role in each spell. `effort` is how many steps the search may take before it
+// settles for the best rota that it has found.
+pub fn choose(
+  policy: Policy,
+  entrants: [Entrant],
+  spells: [Spell],
+  effort: Size = default_effort,
+) -> List<List<Role>> {
   var rota = Rota.all_on_bench(policy, entrants, spells)
   for spell in 0..spells.size { rota.fill(spell) }
-  rota.roles
+  search(rota, effort).roles
 }
 
 fn Rota.all_on_bench(policy: Policy, entrants: [Entrant], spells: [Spell]) -> Rota {
@@ -52,7 +64,11 @@ fn Rota.fill(edit self, spell: Int) {
 }
 
 fn Rota.total_if(self, spell: Int, child: Int, role: Role) -> Cost {
-  @total.replacing(@costs[child], cost.of(@policy, @entrants[child], @duty_if(spell, child, role)))
+  @total.replacing(@costs[child], @cost_if(spell, child, role))
+}
+
+fn Rota.cost_if(self, spell: Int, child: Int, role: Role) -> Cost {
+  cost.of(@policy, @entrants[child], @duty_if(spell, child, role))
 }
 
 fn Rota.duty_if(self, spell: Int, child: Int, role: Role) -> Duty {

@@ -37,6 +37,11 @@ test "equal children get equal time, and equal time in goal" {
   expect rows.all(row => row.count("O") == 1 and row.count("G") == 1)
 }
 
+test "spare time goes to whoever is furthest behind" {
+  rows = rota_for(pairs, [Given { behind: 5 }, Given {}, Given { behind: 30 }])
+  expect spells_played(rows) == [2, 2, 4]
+}
+
 test "an old shortfall isn't made up by causing a new one" {
   rows = rota_for(pairs, [Given {}, Given {}, Given {}, Given { behind: 90 }])
   expect spells_played(rows) == [2, 2, 2, 2]
@@ -55,3 +60,70 @@ test "a child is only given spells that they can finish" {
 }
 
 test "a squad that is too small all play" { expect rota_for(pairs, [Given {}]) == ["GGGG"] }
+
+// A small match, drawn at random, with spells of unequal length and every kind of limit.
+fn small_rota(edit rng: random.Rng) -> Rota {
+  children = rng.between(3, 4)
+  policy = Policy {
+    team_size: rng.between(1, 3),
+    guarantee_percent: [25, 50, 50, 75][rng.below(4)],
+    goal_credit_percent: [0, 50, 100][rng.below(3)],
+    goal_limit: if rng.chance(0.5) { 20 } else { none },
+  }
+
+  spells = List.filled_by(rng.between(2, 4), _ => {
+    minutes = rng.between(8, 14)
+    present: List<Size> =
+      List.filled_by(children, _ => if rng.chance(0.8) { minutes } else { rng.below(minutes) })
+    Spell { minutes, present }
+  })
+
+  entrants = List.filled_by(children, child => {
+    behind = guarantee.Minutes.units(max(rng.between(-20, 30), 0) * 100)
+    allowance = if rng.chance(0.7) { 60 } else { rng.below(40) }
+    Entrant {
+      standing: Standing { behind },
+      allowance,
+      available: spells.sum(spell => spell.present[child]),
+    }
+  })
+
+  var rota = Rota.all_on_bench(policy, entrants, spells)
+  for spell in 0..spells.size { rota.fill(spell) }
+  rota
+}
+
+// Tries every way of handing out each spell's roles, from this spell and this child on.
+fn Rota.least_total(edit self, spell: Int, child: Int) -> Cost {
+  if spell == @spells.size { return @total }
+  if child == @entrants.size { return @least_total(spell + 1, 0) }
+  var least = @least_total(spell, child + 1), tried: List<Role> = [@roles[spell][child]]
+  for other in child + 1..@entrants.size {
+    if tried.has(@roles[spell][other]) { continue }
+    tried.push(@roles[spell][other])
+    @exchange(spell, child, other)
+    least = min(least, @least_total(spell, child + 1))
+    @exchange(spell, child, other)
+  }
+
+  least
+}
+
+// The search isn't sure to find the best, so these are a fixed sample, and not generated.
+test "the search finds the best of all rotas for 500 small matches" {
+  set_time_limit(120s)
+  var rng = random.new(7)
+  for _ in 0..500 {
+    var rota = small_rota(edit rng)
+    expect search(rota, default_effort).total == rota.least_total(0, 0)
+  }
+}
+
+test "a search that runs out of steps leaves a rota that is no worse" (seed: u32, effort: u8) {
+  var rng = random.new(seed)
+  first = small_rota(edit rng)
+  found = search(first, effort)
+  expect found.total <= first.total
+  expect found.roles.all(roles => roles.count(role => role == :goal) == 1)
+  expect found.roles.all(roles => roles.count(role => role != :bench) == first.policy.team_size)
+}

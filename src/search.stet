@@ -1,0 +1,106 @@
+// Improves a rota by having children exchange roles. An exchange is within one spell, so each spell
+// keeps its number of players and its one goalkeeper.
+part of rota
+
+const restarts = 100
+const exchanges_per_restart = 4
+
+// Spells of unequal length can trap a search in a rota that no chain of exchanges improves, so this
+// shakes the best one up and tries again. The seed is fixed, so a season always gets the same plan.
+fn search(take first: Rota, effort: Size) -> Rota {
+  var best = first, steps_left: Int = effort, rng = random.new(1)
+  if best.spells.is_empty() or best.entrants.is_empty() { return best }
+
+  best.improve(edit steps_left)
+  for _ in 0..restarts {
+    if steps_left <= 0 { break }
+    var trial = copy best
+    for _ in 0..exchanges_per_restart {
+      children = trial.entrants.size
+      trial.exchange(rng.below(trial.spells.size), rng.below(children), rng.below(children))
+    }
+
+    trial.improve(edit steps_left)
+    if trial.total <= best.total { best = trial }
+  }
+
+  best
+}
+
+fn Rota.improve(edit self, edit steps_left: Int) {
+  loop {
+    before = @total
+    for child in 0..@entrants.size {
+      if steps_left <= 0 { return }
+      var in_chain = List.filled(@entrants.size, false)
+      _ = @extend_chain(child, @total, edit in_chain, edit steps_left)
+      for other in 0..child {
+        if steps_left <= 0 { return }
+        @try_trade(child, other)
+        steps_left -= @spells.size
+      }
+    }
+
+    if @total == before { return }
+  }
+}
+
+// Looks for a chain of exchanges, starting with this child, that brings the total below `target`.
+// For example, a late child takes Ben's place in the second half, and Ben takes Cy's in the first.
+// If it finds none, it returns false and leaves the rota as it was.
+fn Rota.extend_chain(
+  edit self,
+  child: Int,
+  target: Cost,
+  edit in_chain: List<Bool>,
+  edit steps_left: Int,
+) -> Bool {
+  in_chain[child] = true
+  var leads = List<(Int, Int)>()
+  for spell in 0..@spells.size {
+    if steps_left <= 0 { return false }
+    steps_left -= @entrants.size
+    for role in Role.all {
+      if role == @roles[spell][child] { continue }
+
+      // Only go on from a chain that would be a gain if it cost the next child nothing.
+      total_so_far = @total_if(spell, child, role)
+      if total_so_far >= target { continue }
+      for other in 0..@entrants.size {
+        if @roles[spell][other] != role { continue }
+        others_cost = @cost_if(spell, other, @roles[spell][child])
+        if total_so_far.replacing(@costs[other], others_cost) < target {
+          @exchange(spell, child, other)
+          return true
+        }
+
+        if not in_chain[other] { leads.push((spell, other)) }
+      }
+    }
+  }
+
+  for (spell, other) in leads {
+    if in_chain[other] { continue }
+    @exchange(spell, child, other)
+    if @extend_chain(other, target, edit in_chain, edit steps_left) { return true }
+    @exchange(spell, child, other)
+  }
+
+  false
+}
+
+// Has two children trade their whole matches, if that's better. This is what gives the longer match
+// to the one who is further behind, when no single exchange is a gain.
+fn Rota.try_trade(edit self, one: Int, other: Int) {
+  before = @total
+  for spell in 0..@spells.size { @exchange(spell, one, other) }
+  if @total < before { return }
+  for spell in 0..@spells.size { @exchange(spell, one, other) }
+}
+
+fn Rota.exchange(edit self, spell: Int, one: Int, other: Int) {
+  role = @roles[spell][one]
+  if role == @roles[spell][other] { return }
+  @assign(spell, one, @roles[spell][other])
+  @assign(spell, other, role)
+}
