@@ -11,6 +11,7 @@ pub data Season is Json {
   policy: Policy,
   children: List<Child>,
   matches: List<PlayedMatch> = [],  // These may be in any order.
+  next: Fixture? = none,            // The match to plan.
 }
   where Set.of(children.map(child => child.name)).size == children.size,
     "two children have the same name"

@@ -77,3 +77,17 @@ fn Substitution.apply_to(self, edit lineup: Lineup) fails Problem {
     lineup.keeper = child
   }
 }
+
+// The substitution that turns one lineup into another.
+pub fn Substitution.between(before: Lineup, after: Lineup, at: Time) -> Substitution {
+  Substitution {
+    at,
+    off: before.players.filter(child => not after.has(child)),
+    on: after.players.filter(child => not before.has(child)),
+    keeper: if after.keeper == before.keeper { none } else { after.keeper },
+  }
+}
+
+pub fn Substitution.is_empty(self) -> Bool {
+  @off.is_empty() and @on.is_empty() and @keeper is none
+}
