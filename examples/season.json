@@ -25,5 +25,13 @@
         {"at": "10:55", "off": ["Ben"], "on": ["Eli"]}
       ]
     }
-  ]
+  ],
+  "next": {
+    "date": "2027-03-06",
+    "periods": [
+      {"start": "13:00", "minutes": 20, "breaks": [10]},
+      {"start": "13:25", "minutes": 20, "breaks": [10]}
+    ],
+    "arrivals": [{"child": "Cy", "at": "13:15"}]
+  }
 }

@@ -3,24 +3,42 @@ import cli
 import io
 import json
 import system
+import ./plan
 import ./print
 import ./problem { BadMatch }
 import ./report
-import ./season
+import ./season { PlayedMatch, Season }
 
-// Checks children's playing time against a league's guarantee.
+// Checks children's playing time against a league's guarantee, and plans substitutions.
 type Command =
-  | check(file: cli.FileOrDash)  // report each child's minutes and shortfalls
+  | check(file: cli.FileOrDash)              // report each child's minutes and shortfalls
+  | plan(file: cli.FileOrDash, PlanOptions)  // draft the substitutions for the next match
+
+data PlanOptions {
+  json: Bool,  // print the plan as an entry for the season's matches
+}
 
 Command is cli.Cli
+PlanOptions is cli.Cli
+
+data NoNextMatch {}
 
 fn run(command: Command) -> Text {
   match command {
     :check(file) => print.season_report(report.check(read_season(file)))
+    :plan(file, options) => plan_next(read_season(file), options)
   }
 }
 
-fn read_season(file: cli.FileOrDash) -> season.Season {
+fn plan_next(team: Season, options: PlanOptions) -> Text {
+  fixture = team.next else fail NoNextMatch {}
+  drafted = plan.for_match(team, fixture)
+  if not options.json { return print.match_plan(drafted, team.policy.team_size) }
+
+  json.pretty(json.encode(PlayedMatch.new(fixture, drafted.sheet()))) + "\n"
+}
+
+fn read_season(file: cli.FileOrDash) -> Season {
   season.read(io.reader_or_stdin(file.path()).read_all())
 }
 
@@ -35,6 +53,7 @@ fn main() -> u8 {
     return match failure {
       json.Error(e) => report_error(1, "{e}")
       BadMatch(e) => report_error(1, "{e}")
+      NoNextMatch(_) => report_error(1, "the season has no \"next\" match to plan")
       io.Error(e) => report_error(2, "{e}")
     }
   }

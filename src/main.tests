@@ -1,6 +1,6 @@
 // These tests run the real main on a simulated machine.
 import server/scenarios { CommandResult, run_command }
-import ./helpers { four_children, played_by }
+import ./helpers { four_children, match_on, played_by }
 
 const example: [u8] = embed "../examples/season.json"
 
@@ -35,6 +35,65 @@ test "check reports each match and the season" with scenarios {
     """
   with_tool(() => {
     expect run_command("check -", input: example.utf8_lossy()) == CommandResult { stdout: expected }
+  })
+}
+
+// Ana and Di have 20 minutes of their daily limit left, Ben has 25, and Eli is 15 behind.
+test "plan drafts the next match" with scenarios {
+  expected = """
+    Plan
+    Time   Goal  Outfield       Off       On
+    13:00  Flo   Ana, Ben, Eli  -         -
+    13:25  Eli   Cy, Di, Flo    Ana, Ben  Cy, Di
+    13:35  Cy    Di, Eli, Flo   -         -
+
+    2027-03-06 13:00, 40 minutes of play
+    Child  Available  Played  In goal  Credited  Owed  Short
+    Ana           40      20        0        20    20      -
+    Ben           40      20        0        20    20      -
+    Cy            25      20       10        15  12.5      -
+    Di            40      20        0        20    20      -
+    Eli           40      40       10        35    20      -
+    Flo           40      40       20        30    20      -
+
+    Season, if the plan is followed
+    Child  Available  Played  In goal  Credited  Behind
+    Ana           80      60        0        60       -
+    Ben           80      55       20        45       -
+    Cy            50      45       10        40       -
+    Di            80      60       20        50       -
+    Eli           80      45       10        40       -
+    Flo           65      55       20        45       -
+
+    """
+  with_tool(() => {
+    expect run_command("plan -", input: example.utf8_lossy()) == CommandResult { stdout: expected }
+  })
+}
+
+test "a plan in JSON can be added to the season as a played match" with scenarios {
+  with_tool(() => {
+    written = run_command("plan --json -", input: example.utf8_lossy()).stdout
+    var team = season.read(example)
+    drafted = plan.for_match(team, team.next else panic("the example has one"))
+    team.matches.push(json.decode_strict<PlayedMatch>(written))
+    expect report.check(team) == drafted.after
+  })
+}
+
+test "a plan marks a change between breaks, and a team that is short" {
+  away = `, "absences": [{"child": "Ana"}, {"child": "Ben"}, {"child": "Cy", "from": "10:05"}]`
+  team = four_children([], more: ", \"next\": {match_on(6, "10:00", away)}")
+  expect plan_next(team, PlanOptions { json: false })
+    .contains("10:05  Di    -         Cy   -   between breaks, 1 player short\n")
+}
+
+test "plan needs a next match" with scenarios {
+  with_tool(() => {
+    expect run_command("plan -", input: json.encode(four_children([]))) == CommandResult {
+      exit_code: 1,
+      stderr: "fair-minutes: the season has no \"next\" match to plan\n",
+    }
   })
 }
 
@@ -73,5 +132,7 @@ test "a file that can't be read exits with 2" with scenarios {
 test "a damaged season is reported or refused, and never panics" (position: u16, new_byte: u8) {
   var input = copy example
   input[Int(position) % input.size] = new_byte
-  _ = print.season_report(report.check(season.read(input))) catch _ { return }
+  team = season.read(input) catch _ { return }
+  _ = print.season_report(report.check(team)) catch _ { return }
+  _ = plan_next(team, PlanOptions { json: false }) catch _ { return }
 }

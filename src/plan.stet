@@ -6,7 +6,7 @@ import ./draft { Allowances }
 import ./fixture { Fixture }
 import ./lineup { Frame, Lineup }
 import ./problem { BadMatch }
-import ./report { Report }
+import ./report { MatchReport, Report }
 import ./rota { Role, Spell }
 import ./season { Child, Season }
 import ./sheet { Substitution, TeamSheet }
@@ -95,6 +95,11 @@ fn lineup_of(names: [Text], roles: [Role]) -> Lineup {
   }
 
   lineup
+}
+
+// Each child's minutes in the planned match.
+pub fn Plan.outcome(self) -> MatchReport {
+  @after.matches.last() else panic("the planned match was added")
 }
 
 // The first change puts the starters on. There are none if the match has no minutes of play.

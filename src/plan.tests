@@ -6,9 +6,7 @@ fn plan_after(matches: [Text], next: Str, policy: Str = "") -> Plan {
   for_match(team, team.next else panic("it was given"))
 }
 
-fn Plan.played(self) -> List<Int> {
-  @after.matches[@after.matches.size - 1].lines.map(line => Int(line.tally.played))
-}
+fn Plan.played(self) -> List<Int> { @outcome().lines.map(line => Int(line.tally.played)) }
 
 fn Plan.behind(self) -> List<Minutes> { @after.standings.values().map(standing => standing.behind) }
 

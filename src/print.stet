@@ -1,10 +1,44 @@
 // Lays out reports as plain text.
 import unicode
 import ./guarantee { Minutes }
+import ./plan { Change, Plan }
 import ./report { Line, MatchReport, Report }
 
 pub fn season_report(checked: Report) -> Text {
   (checked.matches.map(match_table) + [standings_table("Season", checked)]).join("\n")
+}
+
+pub fn match_plan(drafted: Plan, team_size: Int) -> Text {
+  var rows: List<List<Text>> = [["Time", "Goal", "Outfield", "Off", "On"]]
+  for index, change in drafted.changes() {
+    lineup = change.lineup
+    rows.push([
+      "{change.substitution.at}",
+      lineup.keeper else "-",
+      names(lineup.players.filter(child => not lineup.is_in_goal(child))),
+      names(change.substitution.off),
+      if index == 0 { "-" } else { names(change.substitution.on) },
+      warnings(change, team_size),
+    ])
+  }
+
+  [
+    "Plan\n{unicode.format_table(rows, [])}",
+    match_table(drafted.outcome()),
+    standings_table("Season, if the plan is followed", drafted.after),
+  ].join("\n")
+}
+
+fn names(children: [Text]) -> Text {
+  if children.is_empty() { "-" } else { children.sorted().join(", ") }
+}
+
+fn warnings(change: Change, team_size: Int) -> Text {
+  var notes = List<Text>()
+  missing = team_size - change.lineup.players.size
+  if not change.is_at_break { notes.push("between breaks") }
+  if missing > 0 { notes.push("{missing.with_noun("player", "players")} short") }
+  notes.join(", ")
 }
 
 fn match_table(played: MatchReport) -> Text {

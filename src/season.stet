@@ -28,6 +28,10 @@ pub data Child is Json {
 
 pub data PlayedMatch is Json { fixture: format.Flat<Fixture>, sheet: format.Flat<TeamSheet> }
 
+pub fn PlayedMatch.new(take fixture: Fixture, take sheet: TeamSheet) -> PlayedMatch {
+  PlayedMatch { fixture: format.Flat(fixture), sheet: format.Flat(sheet) }
+}
+
 // An unknown field is refused, since a misspelled `daily_limit` would otherwise mean no limit.
 pub fn read(source: [u8]) -> Season fails json.Error { json.decode_strict<Season>(source) }
 

@@ -23,6 +23,9 @@ example="$(dirname "$0")/../examples/season.json"
 expect_exit 0 "$PROGRAM" check "$example"
 expect_text out 'Eli           40       5        0         5    20     15'
 
+expect_exit 0 "$PROGRAM" plan "$example"
+expect_text out 'Eli           40      40       10        35    20      -'
+
 echo '{}' > empty.json
 expect_exit 1 "$PROGRAM" check empty.json
 expect_text err policy
