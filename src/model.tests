@@ -181,8 +181,7 @@ test "every plan keeps the rules, and every report matches the model" (seed: u32
   }
 }
 
-test "of two children who are alike, the one still behind never gets the lesser match" (seed: u32) {
-  set_time_limit(120s)
+fn expect_behind_are_favored(seed: u32) {
   var rng = random.new(seed), team = random_team(edit rng)
   for edit child in team.children { child.daily_limit = none }
 
@@ -206,4 +205,13 @@ test "of two children who are alike, the one still behind never gets the lesser 
       }
     }
   }
+}
+
+test "of two children who are alike, the one still behind never gets the lesser match" (seed: u32) {
+  set_time_limit(120s)
+  expect_behind_are_favored(seed)
+}
+
+test "that holds when the daily limit forces a change of keeper between breaks" {
+  expect_behind_are_favored(949103713)
 }

@@ -1,14 +1,13 @@
 // Drafts the substitutions for the season's next match.
 import time
 import ./clock { Time }
-import ./cost { Entrant }
 import ./draft { Allowances }
 import ./fixture { Fixture }
 import ./lineup { Frame, Lineup }
 import ./problem { BadMatch }
+import ./proposal { Proposal }
 import ./report { MatchReport, Report }
-import ./rota { Role, Spell }
-import ./season { Child, Season }
+import ./season { Season }
 import ./sheet { Substitution, TeamSheet }
 import ./timeline { Tick }
 
@@ -28,73 +27,18 @@ pub fn for_match(season: Season, fixture: Fixture) -> Plan fails BadMatch {
     fail report.blame(fixture, problem)
   }
 
-  allowances = allowances_on(fixture.date, season, before)
-  wanted = wanted_lineups(season, before, fixture, play.ticks, allowances)
+  Proposal { wanted, order } = proposal.make(season, before, fixture, play.ticks)
+  allowances = allowances_on(fixture.date, season, before, order)
   frames = draft.frames(fixture, play.ticks, season.policy.team_size, allowances, wanted)
   var after = copy before
   after.add(season, fixture, play, frames)
   Plan { ticks: play.ticks, frames, before, after }
 }
 
-// Those who are furthest behind come first.
-fn allowances_on(date: time.Date, season: Season, before: Report) -> Allowances {
-  squad = season.squad(date).sorted_by(child => -before.standings[child.name].behind)
+// The order only sorts the squad, so a wrong one couldn't drop a child or change a limit.
+fn allowances_on(date: time.Date, season: Season, before: Report, order: [Text]) -> Allowances {
+  squad = season.squad(date).sorted_by(child => order.find(child.name) else order.size)
   Map.of(squad, child => (child.name, before.allowance(season.policy, child, date)))
-}
-
-// Asks the rota for a lineup for each break.
-fn wanted_lineups(
-  season: Season,
-  before: Report,
-  fixture: Fixture,
-  ticks: [Tick],
-  allowances: Allowances,
-) -> Map<Int, Lineup> {
-  names = allowances.keys()
-  spell_ticks = split_at_breaks(ticks)
-  spells = spell_ticks.map(part => {
-    Spell {
-      minutes: part.size,
-      present: names.map(child => minutes_available(child, fixture, part)),
-    }
-  })
-
-  entrants = names.map(child => {
-    available = minutes_available(child, fixture, ticks)
-    Entrant { standing: before.standings[child], allowance: allowances[child], available }
-  })
-
-  var wanted = Map<Int, Lineup>()
-  for spell, roles in rota.choose(season.policy, entrants, spells) {
-    wanted[spell_ticks[spell][0].minute] = lineup_of(names, roles)
-  }
-
-  wanted
-}
-
-fn split_at_breaks(ticks: [Tick]) -> List<List<Tick>> {
-  var parts = List<List<Tick>>()
-  for tick in ticks {
-    if tick.is_break { parts.push([]) }
-    edit part = parts.last() else panic("play begins with a break")
-    part.push(tick)
-  }
-
-  parts
-}
-
-fn minutes_available(child: Str, fixture: Fixture, ticks: [Tick]) -> Size {
-  ticks.count(tick => fixture.is_available(child, tick.minute))
-}
-
-fn lineup_of(names: [Text], roles: [Role]) -> Lineup {
-  var lineup = Lineup { players: [], keeper: none }
-  for child, role in roles {
-    if role != :bench { lineup.players.push(names[child]) }
-    if role == :goal { lineup.keeper = names[child] }
-  }
-
-  lineup
 }
 
 // Each child's minutes in the planned match.
