@@ -106,7 +106,7 @@ pub spec fn keeps_rules(
 }
 
 // There aren't too many players, none is counted twice, and one of them is in goal.
-spec fn is_legal(lineup: Lineup, team_size: Int) -> Bool {
+pub spec fn is_legal(lineup: Lineup, team_size: Int) -> Bool {
   lineup.players.size <= team_size
     and (every i in 0..lineup.players.size { not lineup.players[..i].has(lineup.players[i]) })
     and if lineup.keeper is some(keeper) {

@@ -19,6 +19,45 @@ pub data Plan { ticks: List<Tick>, frames: List<Frame>, before: Report, after: R
 pub data Change { substitution: Substitution, lineup: Lineup, is_at_break: Bool }
 
 pub fn for_match(season: Season, fixture: Fixture) -> Plan fails BadMatch {
+  // No minute of play goes without a lineup.
+  claim if succeeds { result.ticks == timeline.of(fixture).ticks }
+  claim if succeeds {
+    result.frames.map(frame => frame.minute) == result.ticks.map(tick => tick.minute)
+  }
+
+  // Every lineup is legal, is for a minute when play isn't stopped, and has only children who are
+  // there.
+  claim if succeeds {
+    every frame in result.frames {
+      draft.is_legal(frame.lineup, season.policy.team_size)
+        and not fixture.is_stopped(frame.minute)
+        and every name in frame.lineup.players { fixture.is_available(name, frame.minute) }
+    }
+  }
+
+  // With the day's earlier matches, no child who is picked goes over a daily limit.
+  claim if succeeds {
+    every child in season.children {
+      if child.limit_under(season.policy) is some(limit) {
+        planned = draft.played(result.frames, child.name)
+        planned == 0 or planned + result.before.played_on(fixture.date, child.name) <= limit
+      }
+    }
+  }
+
+  // The team is never short while a child who could play is on the bench.
+  claim if succeeds {
+    every at, frame in result.frames {
+      frame.lineup.players.size == season.policy.team_size
+        or every child in season.squad(fixture.date) {
+          frame.lineup.players.has(child.name)
+            or not fixture.is_available(child.name, frame.minute)
+            or draft.played(result.frames[..at], child.name)
+              >= result.before.allowance(season.policy, child, fixture.date)
+        }
+    }
+  }
+
   before = report.check(season)
   play = {
     before.check_can_follow(season, fixture)
@@ -37,6 +76,13 @@ pub fn for_match(season: Season, fixture: Fixture) -> Plan fails BadMatch {
 
 // The order only sorts the squad, so a wrong one couldn't drop a child or change a limit.
 fn allowances_on(date: time.Date, season: Season, before: Report, order: [Text]) -> Allowances {
+  claim every child in season.squad(date) { result.has(child.name) }
+  claim every child in season.children {
+    if result.get(child.name) is some(allowance) {
+      allowance == before.allowance(season.policy, child, date)
+    }
+  }
+
   squad = season.squad(date).sorted_by(child => order.find(child.name) else order.size)
   Map.of(squad, child => (child.name, before.allowance(season.policy, child, date)))
 }

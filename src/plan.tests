@@ -53,6 +53,12 @@ test "a player who has to come off between breaks is replaced" {
   expect plan.changes().map(change => change.is_at_break) == [true, false]
 }
 
+test "a child who has left the team isn't picked" {
+  var team = four_children([], more: ", \"next\": {match_on(6, "10:00")}")
+  team.children[0].left = time.Date { year: 2027, month: 3, day: 5 }
+  expect not for_match(team, team.next else panic("it was given")).sheet().names().has("Ana")
+}
+
 test "a match that is called off has an empty plan" {
   plan = plan_after([], match_on(6, "10:00", `, "ended_at": "10:00"`))
   expect plan.sheet() == TeamSheet { starters: [] }

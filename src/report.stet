@@ -123,6 +123,13 @@ pub fn Standing.after(self, policy: Policy, minutes: Tally, allowance: Length) -
 
 // How many more minutes the child may play on that day.
 pub fn Report.allowance(self, policy: Policy, child: Child, date: time.Date) -> Length {
+  claim result
+    == if child.limit_under(policy) is some(limit) {
+      max(limit - @played_on(date, child.name), 0)
+    } else {
+      minutes_in_day
+    }
+
   limit = child.limit_under(policy) else return minutes_in_day
   max(limit - @played_on(date, child.name), 0)
 }

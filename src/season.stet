@@ -13,8 +13,9 @@ pub data Season is Json {
   matches: List<PlayedMatch> = [],  // These may be in any order.
   next: Fixture? = none,            // The match to plan.
 }
-  where Set.of(children.map(child => child.name)).size == children.size,
-    "two children have the same name"
+  where every i in 0..children.size {
+    every j in 0..i { children[i].name != children[j].name }
+  }, "two children have the same name"
 
 pub data Child is Json {
   name: Text,
