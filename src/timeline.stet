@@ -22,7 +22,11 @@ pub fn of(fixture: Fixture) -> Timeline fails Problem {
 
   var timeline = Timeline { ticks: [], end: fixture.kickoff() }
   for period in fixture.periods {
-    if is_cut_short_by(fixture, max(timeline.end.minute, period.start.minute)) { break }
+    if fixture.ended_at is some(end)
+        and end.minute <= max(timeline.end.minute, period.start.minute) {
+      timeline.end.minute = max(timeline.end.minute, end.minute)
+      break
+    }
 
     // A stoppage may have made the last period run late.
     if period.start.minute < timeline.end.minute { fail :periods_overlap(period.start) }

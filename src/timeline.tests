@@ -43,6 +43,10 @@ test "a match that is abandoned in a stoppage never reaches its second half" {
   expect timeline.ticks.size == 12
 }
 
+test "a match that is abandoned at half-time lasts until then, so a change before that can stand" {
+  expect of(two_halves(`"ended_at": "10:24"`)).end == at("10:24")
+}
+
 test "periods can't overlap" {
   expect of(
     two_halves(`"stoppages": [{"from": "10:05", "until": "10:11"}]`)
