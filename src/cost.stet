@@ -20,8 +20,7 @@ pub data Cost {
   left_out: i128 = 0,  // 1 if the child is owed time and gets none at all.
   shortfall: i128 = 0,  // In this match.
   behind: i128 = 0,  // Over the season, after this match, squared.
-  uneven_share: i128 = 0,  // The sum is least if all have the same share of their available time.
-  time_in_goal: i128 = 0,  // Over the season, squared.
+  uneven_share: i128 = 0,  // Of playing time and of time in goal, over the season.
 }
 
 pub Cost is Ordered
@@ -38,13 +37,16 @@ pub fn of(policy: Policy, entrant: Entrant, duty: Duty) -> Cost {
     left_out: if played == 0 and policy.owed(minutes, entrant.allowance) > 0 { 1 } else { 0 },
     shortfall: policy.shortfall(minutes, entrant.allowance).units,
     behind: square(after.behind.units),
-    uneven_share: if after.available == 0 {
-      0
-    } else {
-      square(after.credited.units) / after.available
-    },
-    time_in_goal: square(after.in_goal),
+    uneven_share: uneven_share(after),
   }
+}
+
+// The sum of these is least when all children have the same share of their available time credited,
+// and the same share in goal. The two are added, since if goal came second, then tiny gains in
+// credit would decide who keeps goal.
+fn uneven_share(standing: Standing) -> i128 {
+  if standing.available == 0 { return 0 }
+  (square(standing.credited.units) + square(standing.in_goal * 100)) / standing.available
 }
 
 fn square(n: Int) -> i128 { i128(n) * n }
@@ -59,6 +61,5 @@ pub fn Cost.replacing(self, before: Cost, after: Cost) -> Cost {
     shortfall: @shortfall - before.shortfall + after.shortfall,
     behind: @behind - before.behind + after.behind,
     uneven_share: @uneven_share - before.uneven_share + after.uneven_share,
-    time_in_goal: @time_in_goal - before.time_in_goal + after.time_in_goal,
   }
 }

@@ -43,8 +43,9 @@ test "plan drafts the next match" with scenarios {
   expected = """
     Plan
     Time   Goal  Outfield       Off       On
-    13:00  Flo   Ana, Ben, Eli  -         -
-    13:25  Eli   Cy, Di, Flo    Ana, Ben  Cy, Di
+    13:00  Eli   Ana, Ben, Flo  -         -
+    13:10  Flo   Ana, Ben, Eli  -         -
+    13:25  Flo   Cy, Di, Eli    Ana, Ben  Cy, Di
     13:35  Cy    Di, Eli, Flo   -         -
 
     2027-03-06 13:00, 40 minutes of play

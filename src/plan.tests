@@ -1,5 +1,7 @@
-import ./guarantee { Minutes }
-import ./helpers { four_children, match_on, played_by }
+import ./fixture { Arrival, TimeAway }
+import ./guarantee { Minutes, Policy }
+import ./helpers { at, fixture_from, four_children, match_on, played_by }
+import ./season { Child, PlayedMatch }
 
 fn plan_after(matches: [Text], next: Str, policy: Str = "") -> Plan {
   team = four_children(matches, policy, ", \"next\": {next}")
@@ -73,5 +75,35 @@ test "the next match has to come after those that were played, and name only the
   expect plan_after([], match_on(6, "10:00", `, "injuries": [{"child": "Dee"}]`)) fails BadMatch {
     problem: :not_on_team("Dee"),
     ..,
+  }
+}
+
+test "a team that follows its plans all season is never short, and shares time and goal evenly" {
+  set_time_limit(120s)
+  policy = Policy { team_size: 7, guarantee_percent: 50, goal_credit_percent: 50, goal_limit: 25 }
+  var team = Season {
+    policy,
+    children: List.filled_by(11, number => Child { name: "child {number}" }),
+  }
+
+  for day in 1..=10 {
+    var next = fixture_from(
+      `"periods": [{"start": "10:00", "minutes": 25, "breaks": [12]},`
+        + `{"start": "10:30", "minutes": 25, "breaks": [12]}]`
+    )
+    next.date = time.Date { year: 2027, month: 3, day }
+    next.arrivals = [Arrival { child: "child {day}", at: at("10:08") }]
+    next.absences = [TimeAway { child: "child {(day + 4) % 11}" }]
+    plan = for_match(team, next)
+    expect plan.changes().all(change => change.is_at_break)
+    expect plan.outcome().lines.all(line => line.shortfall == 0 and line.over_goal_limit == 0)
+    team.matches.push(PlayedMatch.new(next, plan.sheet()))
+  }
+
+  // An even share is a little over 66%, and an even time in goal is 45 minutes, give or
+  // take a spell.
+  for _, standing in report.check(team).standings {
+    expect 64 <= standing.credited.units / standing.available <= 68
+    expect 33 <= standing.in_goal <= 58
   }
 }

@@ -21,7 +21,7 @@ type Rota {
   total: Cost,
 }
 
-// This takes about a second, and is more than a search for an ordinary match uses.
+// An ordinary match takes a fraction of a second. This keeps a huge one from taking hours.
 pub const default_effort = 10_000_000
 
 // Returns each child's role in each spell. `effort` is how many steps the search may take before it
