@@ -21,3 +21,23 @@ The spec is a short brief. These are the readings that the league should confirm
 4. Time spent injured or absent never counts against the coach.
 5. A plan takes off a child who could play on only at a permitted break.
 6. Spare minutes go first to the children who are furthest behind over the season.
+
+## Other rules
+- A plan's aims, from the most important: make no change between breaks; keep to the goal limit; give
+  everyone who is owed time some; leave the least shortfall in this match; help those furthest behind;
+  even out the season's shares of playing time and of time in goal.
+- So an old shortfall isn't made up by causing a new one, and a child whose stay or daily limit
+  doesn't cover a whole spell between breaks is left short of it unless the team needs them.
+- The goal limit gives way to having a goalkeeper, and to changing only at breaks. The report says
+  when it was passed.
+- A child is never owed more than what was left of their daily limit at the kickoff.
+- A plan looks at one match, and saves no minutes for later matches that day.
+- A child who is injured or absent isn't playing, even if the team sheet has them on the field. If
+  they return and were never taken off, they are playing again.
+- An injury belongs to one match. A child who is still hurt has to be listed in the next one too.
+- Substitutions in a played match may be at any time during it, and a team may have played short. Too
+  many players, or nobody in goal, is refused.
+- A break that falls in a stoppage is taken when play resumes.
+- A match has to end by midnight. Matches can't overlap, and the next one has to follow all the rest.
+- Names have to match exactly. An unknown name or field is refused.
+- The same season always gets the same plan.
