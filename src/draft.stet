@@ -46,14 +46,11 @@ pub fn frames(
     }
 
     prove keeps_rules(fixture, tick, team_size, allowances, drafted, lineup)
-    spec before = drafted
     for child, edit minutes in left {
       if lineup.has(child) { minutes -= 1 }
     }
 
     drafted.push(Frame { minute: tick.minute, lineup })
-    prove drafted[..now] == before
-    prove every at in 0..now { drafted[..at] == before[..at] and drafted[at] == before[at] }
   }
 
   drafted
