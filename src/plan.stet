@@ -35,6 +35,15 @@ pub fn for_match(season: Season, fixture: Fixture) -> Plan fails BadMatch {
     }
   }
 
+  // Only children who are on the team that day are picked.
+  claim if succeeds {
+    every frame in result.frames {
+      every name in frame.lineup.players {
+        any child in season.children { child.name == name and child.is_on_team(fixture.date) }
+      }
+    }
+  }
+
   // With the day's earlier matches, no child who is picked goes over a daily limit.
   claim if succeeds {
     every child in season.children {
@@ -77,6 +86,10 @@ pub fn for_match(season: Season, fixture: Fixture) -> Plan fails BadMatch {
 // The order only sorts the squad, so a wrong one couldn't drop a child or change a limit.
 fn allowances_on(date: time.Date, season: Season, before: Report, order: [Text]) -> Allowances {
   claim every child in season.squad(date) { result.has(child.name) }
+  claim every name, _ in result {
+    any child in season.children { child.name == name and child.is_on_team(date) }
+  }
+
   claim every child in season.children {
     if result.get(child.name) is some(allowance) {
       allowance == before.allowance(season.policy, child, date)

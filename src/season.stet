@@ -38,7 +38,15 @@ pub fn read(source: [u8]) -> Season fails json.Error { json.decode_strict<Season
 
 // The children who are on the team on that day.
 pub fn Season.squad(self, date: time.Date) -> List<Child> {
+  claim result == @children.filter(child => child.is_on_team(date))
+
   @children.filter(child => (child.joined else date) <= date <= (child.left else date))
+}
+
+pub spec fn Child.is_on_team(self, date: time.Date) -> Bool {
+  has_yet_to_join = @joined is some(first) and date < first
+  has_left = @left is some(last) and last < date
+  not has_yet_to_join and not has_left
 }
 
 pub fn Child.limit_under(self, policy: Policy) -> Length? {
