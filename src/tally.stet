@@ -8,8 +8,14 @@ pub data Tally { available: Size, played: Size, in_goal: Size } where in_goal <=
 // A child who is away isn't playing, even if the coach never recorded taking them off.
 pub fn of(child: Str, fixture: Fixture, frames: [Frame]) -> Tally {
   claim result.available == frames.count(frame => fixture.is_available(child, frame.minute))
-  claim result.played
-    == frames.count(frame => fixture.is_available(child, frame.minute) and frame.lineup.has(child))
+  claim result.played == frames.count(
+    frame => fixture.is_available(child, frame.minute) and frame.lineup.players.has(child)
+  )
+  claim result.in_goal == frames.count(
+    frame => fixture.is_available(child, frame.minute)
+      and frame.lineup.players.has(child)
+      and frame.lineup.keeper == child
+  )
 
   var available = 0, played = 0, in_goal = 0
   for frame in frames {
