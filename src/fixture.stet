@@ -36,9 +36,12 @@ pub data TimeAway is Json { child: Text, from: Time = start_of_day, until: Time 
 
 pub fn Fixture.kickoff(self) -> Time { @periods[0].start }
 
+pub spec fn Fixture.has_stoppage_at(self, minute: Int) -> Bool {
+  any stoppage in @stoppages { stoppage.from.minute <= minute < stoppage.until.minute }
+}
+
 pub fn Fixture.is_stopped(self, minute: Int) -> Bool {
-  claim result
-    == any stoppage in @stoppages { stoppage.from.minute <= minute < stoppage.until.minute }
+  claim result == @has_stoppage_at(minute)
 
   @stoppages.any(stoppage => stoppage.from.minute <= minute < stoppage.until.minute)
 }

@@ -1,5 +1,7 @@
 // Works out from a fixture's clock times in which minutes the ball is in play.
-import ./clock { Minute, Time, end_of_day }
+part proofs/timeline
+
+import ./clock { Minute, Time, end_of_day, minutes_in_day }
 import ./fixture { Fixture, Period }
 import ./problem { Problem }
 
@@ -14,30 +16,83 @@ pub fn of(fixture: Fixture) -> Timeline fails Problem {
     every tick in result.ticks { is_live(fixture, tick.minute) }
   }
 
+  // Each minute of play has one tick, in order, and there are no others.
+  claim if succeeds { result.minutes() == minutes_of_play(fixture) }
+
   for index in 1..fixture.periods.size {
+    invariant every later in 0..index {
+      every earlier in 0..=later {
+        fixture.periods[earlier].start.minute <= fixture.periods[later].start.minute
+      }
+    }
+
     before = fixture.periods[index - 1]
     start = fixture.periods[index].start
     if start.minute < before.start.minute + before.minutes { fail :periods_overlap(start) }
   }
 
   var timeline = Timeline { ticks: [], end: fixture.kickoff() }
-  for period in fixture.periods {
+  proof no_play_between(fixture, 0, 0, timeline.end.minute)
+  for done, period in fixture.periods {
+    invariant timeline.minutes() == played_between(fixture, 0, timeline.end.minute)
+    invariant every earlier in fixture.periods[..done] {
+      is_over(fixture, earlier, timeline.end.minute)
+    }
+
     if fixture.ended_at is some(end)
         and end.minute <= max(timeline.end.minute, period.start.minute) {
+      proof no_play_between(
+        fixture,
+        done,
+        timeline.end.minute,
+        max(timeline.end.minute, period.start.minute),
+      )
+      proof no_play_between(
+        fixture,
+        fixture.periods.size,
+        max(timeline.end.minute, period.start.minute),
+        minutes_in_day,
+      )
       timeline.end.minute = max(timeline.end.minute, end.minute)
       break
     }
 
     // A stoppage may have made the last period run late.
     if period.start.minute < timeline.end.minute { fail :periods_overlap(period.start) }
+    proof no_play_between(fixture, done, timeline.end.minute, period.start.minute)
     timeline.add_period(fixture, period)
   }
 
+  proof no_play_between(fixture, fixture.periods.size, timeline.end.minute, minutes_in_day)
   timeline
 }
 
+pub spec fn Timeline.minutes(self) -> [Int] { @ticks.map(tick => Int(tick.minute)) }
+
+pub spec fn minutes_of_play(fixture: Fixture) -> [Int] {
+  played_between(fixture, 0, minutes_in_day)
+}
+
+spec fn played_between(fixture: Fixture, from: Int, until: Int) -> [Int] {
+  range_list(from, until).filter(minute => is_in_play(fixture, minute))
+}
+
+pub spec fn is_in_play(fixture: Fixture, minute: Int) -> Bool {
+  is_live(fixture, minute) and any period in fixture.periods { is_during(fixture, period, minute) }
+}
+
+spec fn is_during(fixture: Fixture, period: Period, minute: Int) -> Bool {
+  period.start.minute <= minute and clock_at(fixture, period, minute) < period.minutes
+}
+
+// What the match clock shows for that period as the minute begins.
+spec fn clock_at(fixture: Fixture, period: Period, minute: Int) -> Int {
+  range_list(period.start.minute, minute)
+    .count(earlier => fixture.running_clock or not fixture.has_stoppage_at(earlier))
+}
+
 spec fn is_live(fixture: Fixture, minute: Int) -> Bool {
-  not fixture.is_stopped(minute) and if fixture.ended_at is some(end) { minute < end.minute }
+  not fixture.has_stoppage_at(minute) and if fixture.ended_at is some(end) { minute < end.minute }
 }
 
 fn is_cut_short_by(fixture: Fixture, minute: Minute) -> Bool {
@@ -45,13 +100,25 @@ fn is_cut_short_by(fixture: Fixture, minute: Minute) -> Bool {
 }
 
 fn Timeline.add_period(edit self, fixture: Fixture, period: Period) fails Problem {
+  proved require fixture.periods.has(period)
+  proved require @minutes() == played_between(fixture, 0, period.start.minute)
+  claim if succeeds { @minutes() == played_between(fixture, 0, @end.minute) }
+  claim if succeeds {
+    period.start.minute <= @end.minute and is_over(fixture, period, @end.minute)
+  }
+
   var now = period.start.minute, match_clock = 0, is_break = true
   while match_clock < period.minutes and not is_cut_short_by(fixture, now) {
+    invariant period.start.minute <= now and match_clock == clock_at(fixture, period, now)
+    invariant @minutes() == played_between(fixture, 0, now)
+
     if now == end_of_day.minute { fail :past_midnight }
 
     // A break that falls in a stoppage is taken when play resumes.
     if period.breaks.any(offset => offset == match_clock) { is_break = true }
     is_stopped = fixture.is_stopped(now)
+    prove is_during(fixture, period, now)
+    prove is_in_play(fixture, now) == not is_stopped
     if not is_stopped {
       @ticks.push(Tick { minute: now, is_break })
       is_break = false
