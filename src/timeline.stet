@@ -19,6 +19,11 @@ pub fn of(fixture: Fixture) -> Timeline fails Problem {
   // Each minute of play has one tick, in order, and there are no others.
   claim if succeeds { result.minutes() == minutes_of_play(fixture) }
 
+  // The permitted breaks are marked, and nothing else is.
+  claim if succeeds {
+    every tick in result.ticks { tick.is_break == is_break_at(fixture, tick.minute) }
+  }
+
   for index in 1..fixture.periods.size {
     invariant every later in 0..index {
       every earlier in 0..=later {
@@ -60,6 +65,7 @@ pub fn of(fixture: Fixture) -> Timeline fails Problem {
     // A stoppage may have made the last period run late.
     if period.start.minute < timeline.end.minute { fail :periods_overlap(period.start) }
     proof no_play_between(fixture, done, timeline.end.minute, period.start.minute)
+    proof next_is_current(fixture, done, timeline.end.minute)
     timeline.add_period(fixture, period)
   }
 
@@ -79,6 +85,21 @@ spec fn played_between(fixture: Fixture, from: Int, until: Int) -> [Int] {
 
 pub spec fn is_in_play(fixture: Fixture, minute: Int) -> Bool {
   is_live(fixture, minute) and any period in fixture.periods { is_during(fixture, period, minute) }
+}
+
+// Whether players may be changed just before that minute of play. If a late period is abandoned
+// after the next was due, the next never starts, so only the first one's breaks count.
+pub spec fn is_break_at(fixture: Fixture, minute: Int) -> Bool {
+  fixture.periods.first_where(period => is_during(fixture, period, minute)) is some(period)
+    and (is_first_play_from(fixture, period, 0, minute)
+      or any offset in period.breaks { is_first_play_from(fixture, period, offset, minute) })
+}
+
+// The match clock has reached `offset`, and there has been no play since it did.
+spec fn is_first_play_from(fixture: Fixture, period: Period, offset: Int, minute: Int) -> Bool {
+  offset <= clock_at(fixture, period, minute) and every earlier in period.start.minute..minute {
+    clock_at(fixture, period, earlier) < offset or fixture.has_stoppage_at(earlier)
+  }
 }
 
 spec fn is_during(fixture: Fixture, period: Period, minute: Int) -> Bool {
@@ -102,15 +123,27 @@ fn is_cut_short_by(fixture: Fixture, minute: Minute) -> Bool {
 fn Timeline.add_period(edit self, fixture: Fixture, period: Period) fails Problem {
   proved require fixture.periods.has(period)
   proved require @minutes() == played_between(fixture, 0, period.start.minute)
+  proved require is_current(fixture, period)
+  proved require every tick in @ticks { tick.is_break == is_break_at(fixture, tick.minute) }
+  claim every tick in @ticks { tick.is_break == is_break_at(fixture, tick.minute) }
   claim if succeeds { @minutes() == played_between(fixture, 0, @end.minute) }
   claim if succeeds {
     period.start.minute <= @end.minute and is_over(fixture, period, @end.minute)
   }
 
   var now = period.start.minute, match_clock = 0, is_break = true
+  spec var last_played = -1  // The match clock in the latest minute of play.
   while match_clock < period.minutes and not is_cut_short_by(fixture, now) {
     invariant period.start.minute <= now and match_clock == clock_at(fixture, period, now)
     invariant @minutes() == played_between(fixture, 0, now)
+    invariant every tick in @ticks { tick.is_break == is_break_at(fixture, tick.minute) }
+    invariant -1 <= last_played < match_clock
+    invariant every offset in 0..=minutes_in_day {
+      is_first_play_from(fixture, period, offset, now) == (last_played < offset <= match_clock)
+    }
+
+    invariant (is_break or any offset in period.breaks { offset == match_clock })
+      == (last_played < 0 or any offset in period.breaks { last_played < offset <= match_clock })
 
     if now == end_of_day.minute { fail :past_midnight }
 
@@ -120,6 +153,8 @@ fn Timeline.add_period(edit self, fixture: Fixture, period: Period) fails Proble
     prove is_during(fixture, period, now)
     prove is_in_play(fixture, now) == not is_stopped
     if not is_stopped {
+      prove is_break == is_break_at(fixture, now)
+      spec last_played = match_clock
       @ticks.push(Tick { minute: now, is_break })
       is_break = false
     }

@@ -27,3 +27,18 @@ proof fn no_play_between(fixture: Fixture, done: Int, from: Int, until: Int) {
     prove not is_in_play(fixture, until - 1)
   }
 }
+
+// No earlier period is still running once this one has started.
+spec fn is_current(fixture: Fixture, period: Period) -> Bool {
+  every minute in 0..minutes_in_day {
+    if is_live(fixture, minute) and is_during(fixture, period, minute) {
+      fixture.periods.first_where(other => is_during(fixture, other, minute)) == period
+    }
+  }
+}
+
+proof fn next_is_current(fixture: Fixture, done: Int, from: Int) {
+  require 0 <= done < fixture.periods.size and from <= fixture.periods[done].start.minute
+  require every period in fixture.periods[..done] { is_over(fixture, period, from) }
+  claim is_current(fixture, fixture.periods[done])
+}
