@@ -1,4 +1,6 @@
 // A coach's team sheet: who started, and the substitutions.
+part proofs/sheet
+
 import json { Json }
 import ./clock { Time }
 import ./fixture { Fixture }
@@ -25,12 +27,50 @@ pub fn TeamSheet.names(self) -> List<Text> {
   @starters + @substitutions.flat_map(substitution => substitution.on)
 }
 
-// Returns the lineup for each minute of play. Substitutions may be listed in any order, and those
-// at the same time are made in the order given.
+// Whether the sheet has the child on the field in that minute.
+pub spec fn TeamSheet.has_on(self, child: Text, minute: Int) -> Bool {
+  is_on_after(@starters, @made_by(minute), child)
+}
+
+// The frame has the players and the goalkeeper that the sheet gives for its minute.
+pub spec fn TeamSheet.gives(self, frame: Frame) -> Bool {
+  frame.lineup.keeper == keeper_after(@keeper, @made_by(frame.minute)) and every child: Text {
+    frame.lineup.players.has(child) == @has_on(child, frame.minute)
+  }
+}
+
+// Substitutions may be listed in any order, and those at the same time are made in the order given.
+pub spec fn TeamSheet.in_time_order(self) -> [Substitution] {
+  @substitutions.sorted_by(made => made.at.minute)
+}
+
+pub spec fn TeamSheet.made_by(self, minute: Int) -> [Substitution] {
+  @in_time_order().filter(made => made.at.minute <= minute)
+}
+
+pub spec fn is_on_after(starters: [Text], made: [Substitution], child: Text) -> Bool {
+  last = made.last() else return starters.has(child)
+  was_on = is_on_after(starters, made[..made.size - 1], child)
+  last.on.has(child) or (was_on and not last.off.has(child))
+}
+
+pub spec fn keeper_after(first: Text?, made: [Substitution]) -> Text? {
+  last = made.last() else return first
+  if last.keeper is not none { return last.keeper }
+  keeper = keeper_after(first, made[..made.size - 1])
+  if keeper is some(child) and last.off.has(child) { none } else { keeper }
+}
+
+// Returns the lineup for each minute of play.
 pub fn TeamSheet.replay(self, fixture: Fixture, play: Timeline, team_size: Int) -> List<Frame>
     fails Problem {
+  proved require timeline.is_in_order(play.ticks)
   claim if succeeds {
     result.map(frame => frame.minute) == play.ticks.map(tick => tick.minute)
+  }
+
+  claim if succeeds {
+    every frame in result { @gives(frame) }
   }
 
   for substitution in @substitutions {
@@ -42,11 +82,33 @@ pub fn TeamSheet.replay(self, fixture: Fixture, play: Timeline, team_size: Int) 
   var lineup = Lineup { players: [], keeper: none }
   Substitution { at: fixture.kickoff(), on: @starters, keeper: @keeper }.apply_to(edit lineup)
   in_order = @substitutions.sorted_by(substitution => substitution.at.minute)
+  prove in_order == @in_time_order() by {
+    stable_sorts_agree(
+      in_order,
+      @in_time_order(),
+      @substitutions,
+      (a, b) => a.at.minute < b.at.minute,
+    )
+  }
+
   var made = 0, frames = List<Frame>()
-  for tick in play.ticks {
+  for done, tick in play.ticks {
+    invariant made <= in_order.size and @leads_to(in_order[..made], lineup)
+    invariant made == 0
+      or (done > 0 and in_order[made - 1].at.minute <= play.ticks[done - 1].minute)
+    invariant every frame in frames { @gives(frame) }
+
     while in_order.get(made) is some(next) and next.at.minute <= tick.minute {
+      invariant made <= in_order.size and @leads_to(in_order[..made], lineup)
+      invariant made == 0 or in_order[made - 1].at.minute <= tick.minute
+
       next.apply_to(edit lineup)
       made += 1
+    }
+
+    prove every i in 0..in_order.size { (in_order[i].at.minute <= tick.minute) == (i < made) }
+    prove @made_by(tick.minute) == in_order[..made] by {
+      filter_is_prefix(in_order, made, tick.minute)
     }
 
     // These are checked only as play goes on, so that one change can be written as several.
@@ -61,13 +123,34 @@ pub fn TeamSheet.replay(self, fixture: Fixture, play: Timeline, team_size: Int) 
 }
 
 fn Substitution.apply_to(self, edit lineup: Lineup) fails Problem {
-  for child in @off {
+  claim if succeeds { lineup.keeper == keeper_after(old lineup.keeper, [self]) }
+  claim if succeeds {
+    every child: Text {
+      lineup.players.has(child) == is_on_after(old lineup.players, [self], child)
+    }
+  }
+
+  for done, child in @off {
+    invariant every other: Text {
+      lineup.players.has(other) == ((old lineup.players).has(other) and not @off[..done].has(other))
+    }
+
+    invariant lineup.keeper
+      == if old lineup.keeper is some(keeper) and @off[..done].has(keeper) {
+        none
+      } else {
+        old lineup.keeper
+      }
+
     if not lineup.has(child) { fail :not_on(child, @at) }
     if lineup.is_in_goal(child) { lineup.keeper = none }
     lineup.players.retain(player => player != child)
   }
 
-  for child in @on {
+  spec stayed = lineup
+  for done, child in @on {
+    invariant lineup.keeper == stayed.keeper and lineup.players == stayed.players + @on[..done]
+
     if lineup.has(child) { fail :already_on(child, @at) }
     lineup.players.push(child)
   }

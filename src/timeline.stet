@@ -18,6 +18,7 @@ pub fn of(fixture: Fixture) -> Timeline fails Problem {
 
   // Each minute of play has one tick, in order, and there are no others.
   claim if succeeds { result.minutes() == minutes_of_play(fixture) }
+  claim if succeeds { is_in_order(result.ticks) }
 
   // The permitted breaks are marked, and nothing else is.
   claim if succeeds {
@@ -74,6 +75,12 @@ pub fn of(fixture: Fixture) -> Timeline fails Problem {
 }
 
 pub spec fn Timeline.minutes(self) -> [Int] { @ticks.map(tick => Int(tick.minute)) }
+
+pub spec fn is_in_order(ticks: [Tick]) -> Bool {
+  every later in 0..ticks.size {
+    every earlier in 0..later { ticks[earlier].minute < ticks[later].minute }
+  }
+}
 
 pub spec fn minutes_of_play(fixture: Fixture) -> [Int] {
   played_between(fixture, 0, minutes_in_day)
