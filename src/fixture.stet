@@ -47,16 +47,20 @@ pub fn Fixture.is_stopped(self, minute: Int) -> Bool {
 }
 
 // A child is available unless they have yet to arrive, are injured or are absent.
-pub fn Fixture.is_available(self, child: Str, minute: Int) -> Bool {
-  spec has_arrived = every arrival in @arrivals {
+pub spec fn Fixture.is_there(self, child: Str, minute: Int) -> Bool {
+  has_arrived = every arrival in @arrivals {
     if arrival.child == child { arrival.at.minute <= minute }
   }
 
-  spec is_away = any away in @injuries + @absences {
+  is_away = any away in @injuries + @absences {
     away.child == child and away.from.minute <= minute < away.until.minute
   }
 
-  claim result == (has_arrived and not is_away)
+  has_arrived and not is_away
+}
+
+pub fn Fixture.is_available(self, child: Str, minute: Int) -> Bool {
+  claim result == @is_there(child, minute)
 
   not @arrivals.any(arrival => arrival.child == child and minute < arrival.at.minute)
     and not @injuries.any(injury => injury.covers(child, minute))

@@ -1,11 +1,13 @@
 // Checks each match of a season against the guarantee, and carries the shortfalls forward.
+part proofs/report
+
 import time
 import ./clock { Length, Time, minutes_in_day }
 import ./fixture { Fixture }
 import ./guarantee { Minutes, Policy }
 import ./lineup { Frame }
 import ./problem { BadMatch, Problem }
-import ./season { Child, PlayedMatch, Season }
+import ./season { Child, PlayedMatch, Season, played_on }
 import ./tally { Tally }
 import ./timeline { Timeline }
 
@@ -35,13 +37,29 @@ pub data Standing {
 }
 
 pub fn check(season: Season) -> Report fails BadMatch {
+  claim if succeeds { result.adds_up(season.children, season.matches) }
+
   standings = Map.of(season.children, child => (child.name, Standing {}))
   var report = Report { matches: [], standings }
-  for played in season.matches.sorted_by(played => start_of(played.fixture.value)) {
+  in_order = season.matches.sorted_by(played => start_of(played.fixture.value))
+  for done, played in in_order {
+    invariant report.adds_up(season.children, in_order[..done])
+
     report.add_played(season, played) catch problem { fail blame(played.fixture.value, problem) }
   }
 
   report
+}
+
+// For each day that a child is on the team, the report has the minutes that those matches give.
+pub spec fn Report.adds_up(self, children: [Child], matches: [PlayedMatch]) -> Bool {
+  every child in children {
+    every date: time.Date {
+      if child.is_on_team(date) {
+        @total_on(date, child.name) == played_on(matches, date, child.name)
+      }
+    }
+  }
 }
 
 fn start_of(fixture: Fixture) -> (Int, Int) {
@@ -53,12 +71,37 @@ pub fn blame(fixture: Fixture, take problem: Problem) -> BadMatch {
 }
 
 fn Report.add_played(edit self, season: Season, played: PlayedMatch) fails Problem {
+  claim if succeeds {
+    every child in season.children {
+      every date: time.Date {
+        if child.is_on_team(date) {
+          added = if played.fixture.value.date == date { played.played_by(child.name) } else { 0 }
+          @total_on(date, child.name) == (old self).total_on(date, child.name) + added
+        }
+      }
+    }
+  }
+
   fixture = played.fixture.value
   sheet = played.sheet.value
   @check_can_follow(season, fixture)
   check_names(sheet.names(), season.squad(fixture.date))
   play = timeline.of(fixture)
-  @add(season, fixture, play, sheet.replay(fixture, play, season.policy.team_size))
+  frames = sheet.replay(fixture, play, season.policy.team_size)
+  prove every child in season.children {
+    tally.played_in(frames, fixture, child.name) == played.played_by(child.name)
+  } by {
+    frames_count_as_sheet(played, frames, child.name)
+  }
+
+  @add(season, fixture, play, frames)
+  spec added = @matches[@matches.size - 1]
+  prove @matches == old @matches + [added]
+  prove every child in season.children {
+    if child.is_on_team(fixture.date) { added.total(child.name) == played.played_by(child.name) }
+  } by {
+    one_line_each(added, season, fixture, frames, child)
+  }
 }
 
 // Fails unless the fixture comes after every match so far, and names only the season's children.
@@ -79,9 +122,20 @@ fn check_names(names: [Text], children: [Child]) fails Problem {
 
 // Adds the season's next match, whether it was played or is only planned.
 pub fn Report.add(edit self, season: Season, fixture: Fixture, play: Timeline, frames: [Frame]) {
+  claim @matches.size == old @matches.size + 1 and @matches[..old @matches.size] == old @matches
+  claim @matches.last() is some(added)
+    and added.date == fixture.date
+    and added.counts(season.squad(fixture.date), fixture, frames)
+
   policy = season.policy
+  squad = season.squad(fixture.date)
   var lines = List<Line>()
-  for child in season.squad(fixture.date) {
+  for done, child in squad {
+    invariant lines.size == done
+    invariant every at, line in lines {
+      line.child == squad[at].name and line.tally.counts(line.child, fixture, frames)
+    }
+
     minutes = tally.of(child.name, fixture, frames)
     allowance = @allowance(policy, child, fixture.date)
     lines.push(Line.of(child.name, policy, minutes, allowance))
@@ -97,6 +151,13 @@ pub fn Report.add(edit self, season: Season, fixture: Fixture, play: Timeline, f
     minutes: frames.size,
     lines,
   })
+}
+
+// There is a line for each child in the squad, which has their minutes in those frames.
+pub spec fn MatchReport.counts(self, squad: [Child], fixture: Fixture, frames: [Frame]) -> Bool {
+  @lines.size == squad.size and every at, line in @lines {
+    line.child == squad[at].name and line.tally.counts(line.child, fixture, frames)
+  }
 }
 
 fn Line.of(child: Str, policy: Policy, minutes: Tally, allowance: Length) -> Line {
@@ -135,9 +196,22 @@ pub fn Report.allowance(self, policy: Policy, child: Child, date: time.Date) -> 
 }
 
 pub fn Report.played_on(self, date: time.Date, child: Str) -> Size {
+  claim result == @total_on(date, child)
+
   @matches.sum(each_match => if each_match.date == date { each_match.played_by(child) } else { 0 })
 }
 
 fn MatchReport.played_by(self, child: Str) -> Size {
+  claim result == @total(child)
+
+  @lines.sum(line => if line.child == child { line.tally.played } else { 0 })
+}
+
+// These are the same sums with no limit on their size, so a claim can use them for any report.
+pub spec fn Report.total_on(self, date: time.Date, child: Str) -> Int {
+  @matches.sum(each_match => if each_match.date == date { each_match.total(child) } else { 0 })
+}
+
+spec fn MatchReport.total(self, child: Str) -> Int {
   @lines.sum(line => if line.child == child { line.tally.played } else { 0 })
 }

@@ -6,6 +6,7 @@ import ./clock { Length }
 import ./fixture { Fixture }
 import ./guarantee { Policy }
 import ./sheet { TeamSheet }
+import ./timeline
 
 pub data Season is Json {
   policy: Policy,
@@ -31,6 +32,17 @@ pub data PlayedMatch is Json { fixture: format.Flat<Fixture>, sheet: format.Flat
 
 pub fn PlayedMatch.new(take fixture: Fixture, take sheet: TeamSheet) -> PlayedMatch {
   PlayedMatch { fixture: format.Flat(fixture), sheet: format.Flat(sheet) }
+}
+
+// The minutes of play in which the child was there, and the sheet has them on.
+pub spec fn PlayedMatch.played_by(self, child: Text) -> Int {
+  timeline.minutes_of_play(@fixture.value)
+    .count(minute => @fixture.value.is_there(child, minute) and @sheet.value.has_on(child, minute))
+}
+
+// A child's minutes in all of one day's matches.
+pub spec fn played_on(matches: [PlayedMatch], date: time.Date, child: Text) -> Int {
+  matches.sum(played => if played.fixture.value.date == date { played.played_by(child) } else { 0 })
 }
 
 // An unknown field is refused, since a misspelled `daily_limit` would otherwise mean no limit.

@@ -6,16 +6,23 @@ import ./lineup { Frame }
 pub data Tally { available: Size, played: Size, in_goal: Size } where in_goal <= played <= available
 
 // A child who is away isn't playing, even if the coach never recorded taking them off.
+pub spec fn played_in(frames: [Frame], fixture: Fixture, child: Str) -> Int {
+  frames.count(frame => is_playing(frame, fixture, child))
+}
+
+pub spec fn is_playing(frame: Frame, fixture: Fixture, child: Str) -> Bool {
+  fixture.is_there(child, frame.minute) and frame.lineup.players.has(child)
+}
+
+pub spec fn Tally.counts(self, child: Str, fixture: Fixture, frames: [Frame]) -> Bool {
+  @available == frames.count(frame => fixture.is_there(child, frame.minute))
+    and @played == played_in(frames, fixture, child)
+    and @in_goal
+      == frames.count(frame => is_playing(frame, fixture, child) and frame.lineup.keeper == child)
+}
+
 pub fn of(child: Str, fixture: Fixture, frames: [Frame]) -> Tally {
-  claim result.available == frames.count(frame => fixture.is_available(child, frame.minute))
-  claim result.played == frames.count(
-    frame => fixture.is_available(child, frame.minute) and frame.lineup.players.has(child)
-  )
-  claim result.in_goal == frames.count(
-    frame => fixture.is_available(child, frame.minute)
-      and frame.lineup.players.has(child)
-      and frame.lineup.keeper == child
-  )
+  claim result.counts(child, fixture, frames)
 
   var available = 0, played = 0, in_goal = 0
   for frame in frames {
