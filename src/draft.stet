@@ -61,7 +61,7 @@ pub spec fn played(drafted: [Frame], child: Text) -> Int {
 }
 
 // Whether a child is in the squad, is there, and has minutes left after the frames so far.
-spec fn can_play(
+pub spec fn can_play(
   fixture: Fixture,
   tick: Tick,
   allowances: Allowances,
@@ -70,7 +70,7 @@ spec fn can_play(
 ) -> Bool {
   allowances.get(child) is some(allowance)
     and played(so_far, child) < allowance
-    and fixture.is_available(child, tick.minute)
+    and fixture.is_there(child, tick.minute)
 }
 
 // What must hold of the lineup for one minute, after the frames so far.

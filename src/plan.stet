@@ -7,7 +7,7 @@ import ./lineup { Frame, Lineup }
 import ./problem { BadMatch }
 import ./proposal { Proposal }
 import ./report { MatchReport, Report }
-import ./season { Season }
+import ./season { Child, Season, played_on }
 import ./sheet { Substitution, TeamSheet }
 import ./timeline { Tick }
 
@@ -19,7 +19,13 @@ pub data Plan { ticks: List<Tick>, frames: List<Frame>, before: Report, after: R
 pub data Change { substitution: Substitution, lineup: Lineup, is_at_break: Bool }
 
 pub fn for_match(season: Season, fixture: Fixture) -> Plan fails BadMatch {
+  claim if succeeds { identical(result.before, report.check(season)) }
+
   // No minute of play goes without a lineup.
+  claim if succeeds {
+    result.frames.map(frame => Int(frame.minute)) == timeline.minutes_of_play(fixture)
+  }
+
   claim if succeeds { result.ticks == timeline.of(fixture).ticks }
   claim if succeeds {
     result.frames.map(frame => frame.minute) == result.ticks.map(tick => tick.minute)
@@ -30,8 +36,8 @@ pub fn for_match(season: Season, fixture: Fixture) -> Plan fails BadMatch {
   claim if succeeds {
     every frame in result.frames {
       draft.is_legal(frame.lineup, season.policy.team_size)
-        and not fixture.is_stopped(frame.minute)
-        and every name in frame.lineup.players { fixture.is_available(name, frame.minute) }
+        and not fixture.has_stoppage_at(frame.minute)
+        and every name in frame.lineup.players { fixture.is_there(name, frame.minute) }
     }
   }
 
@@ -49,7 +55,7 @@ pub fn for_match(season: Season, fixture: Fixture) -> Plan fails BadMatch {
     every child in season.children {
       if child.limit_under(season.policy) is some(limit) {
         planned = draft.played(result.frames, child.name)
-        planned == 0 or planned + result.before.played_on(fixture.date, child.name) <= limit
+        planned == 0 or planned + played_on(season.matches, fixture.date, child.name) <= limit
       }
     }
   }
@@ -57,13 +63,10 @@ pub fn for_match(season: Season, fixture: Fixture) -> Plan fails BadMatch {
   // The team is never short while a child who could play is on the bench.
   claim if succeeds {
     every at, frame in result.frames {
-      frame.lineup.players.size == season.policy.team_size
-        or every child in season.squad(fixture.date) {
-          frame.lineup.players.has(child.name)
-            or not fixture.is_available(child.name, frame.minute)
-            or draft.played(result.frames[..at], child.name)
-              >= result.before.allowance(season.policy, child, fixture.date)
-        }
+      frame.lineup.players.size == season.policy.team_size or every child in season.children {
+        frame.lineup.players.has(child.name)
+          or not can_play(season, fixture, child, result.frames[..at], frame.minute)
+      }
     }
   }
 
@@ -78,9 +81,32 @@ pub fn for_match(season: Season, fixture: Fixture) -> Plan fails BadMatch {
   Proposal { wanted, order } = proposal.make(season, before, fixture, play.ticks)
   allowances = allowances_on(fixture.date, season, before, order)
   frames = draft.frames(fixture, play.ticks, season.policy.team_size, allowances, wanted)
+  prove frames.size <= clock.minutes_in_day
+  prove every at in 0..frames.size {
+    every child in season.children {
+      can_play(season, fixture, child, frames[..at], frames[at].minute)
+        == draft.can_play(fixture, play.ticks[at], allowances, frames[..at], child.name)
+    }
+  }
+
   var after = copy before
   after.add(season, fixture, play, frames)
   Plan { ticks: play.ticks, frames, before, after }
+}
+
+// Whether a child is on the team, is there, and is still under their daily limit after the day's
+// other matches and this one's frames so far.
+spec fn can_play(
+  season: Season,
+  fixture: Fixture,
+  child: Child,
+  so_far: [Frame],
+  minute: Int,
+) -> Bool {
+  today = played_on(season.matches, fixture.date, child.name) + draft.played(so_far, child.name)
+  child.is_on_team(fixture.date)
+    and fixture.is_there(child.name, minute)
+    and if child.limit_under(season.policy) is some(limit) { today < limit }
 }
 
 // The order only sorts the squad, so a wrong one couldn't drop a child or change a limit.
@@ -92,7 +118,7 @@ fn allowances_on(date: time.Date, season: Season, before: Report, order: [Text])
 
   claim every child in season.children {
     if result.get(child.name) is some(allowance) {
-      allowance == before.allowance(season.policy, child, date)
+      allowance == before.minutes_left(season.policy, child, date)
     }
   }
 

@@ -183,13 +183,16 @@ pub fn Standing.after(self, policy: Policy, minutes: Tally, allowance: Length) -
 }
 
 // How many more minutes the child may play on that day.
+pub spec fn Report.minutes_left(self, policy: Policy, child: Child, date: time.Date) -> Int {
+  if child.limit_under(policy) is some(limit) {
+    max(limit - @total_on(date, child.name), 0)
+  } else {
+    minutes_in_day
+  }
+}
+
 pub fn Report.allowance(self, policy: Policy, child: Child, date: time.Date) -> Length {
-  claim result
-    == if child.limit_under(policy) is some(limit) {
-      max(limit - @played_on(date, child.name), 0)
-    } else {
-      minutes_in_day
-    }
+  claim result == @minutes_left(policy, child, date)
 
   limit = child.limit_under(policy) else return minutes_in_day
   max(limit - @played_on(date, child.name), 0)
