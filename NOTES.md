@@ -19,7 +19,7 @@ The spec is a short brief. These are the readings that the league should confirm
 2. No plan takes a child over their daily limit, or plays a child who is injured or absent.
 3. Stoppages count as nobody's playing time.
 4. Time spent injured or absent never counts against the coach.
-5. A plan takes off a child who could play on only at a permitted break.
+5. A plan takes off a child who could play on, or takes them out of goal, only at a permitted break.
 6. Spare minutes go first to the children who are furthest behind over the season.
 
 ## Other rules

@@ -96,10 +96,14 @@ pub spec fn keeps_rules(
     }
   }
 
+  keeper_stays = if so_far.last() is some(before) and before.lineup.keeper is some(keeper) {
+    if can_play(fixture, tick, allowances, so_far, keeper) { lineup.keeper == keeper }
+  }
+
   is_legal(lineup, team_size)
     and all_can_play
     and (lineup.players.size == team_size or nobody_is_spare)
-    and (tick.is_break or nobody_is_taken_off)
+    and (tick.is_break or (nobody_is_taken_off and keeper_stays))
 }
 
 // There aren't too many players, none is counted twice, and one of them is in goal.
@@ -123,6 +127,8 @@ fn nearest_lineup(wanted: Lineup, ready: [Text], team_size: TeamSize) -> Lineup 
       if ready.has(child) { result.players.has(child) }
     }
   }
+
+  claim if wanted.keeper is some(keeper) and result.players.has(keeper) { result.keeper == keeper }
 
   var players = List<Text>()
   for child in wanted.players {

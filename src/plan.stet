@@ -70,6 +70,19 @@ pub fn for_match(season: Season, fixture: Fixture) -> Plan fails BadMatch {
     }
   }
 
+  // Between breaks, a child who could play on stays on, and stays in goal if they were there.
+  claim if succeeds {
+    every at, frame in result.frames {
+      every child in season.children {
+        if at > 0
+            and not timeline.is_break_at(fixture, frame.minute)
+            and can_play(season, fixture, child, result.frames[..at], frame.minute) {
+          keeps_place(child.name, result.frames[at - 1].lineup, frame.lineup)
+        }
+      }
+    }
+  }
+
   before = report.check(season)
   play = {
     before.check_can_follow(season, fixture)
@@ -107,6 +120,12 @@ spec fn can_play(
   child.is_on_team(fixture.date)
     and fixture.is_there(child.name, minute)
     and if child.limit_under(season.policy) is some(limit) { today < limit }
+}
+
+spec fn keeps_place(child: Text, before: Lineup, after: Lineup) -> Bool {
+  stays_on = if before.players.has(child) { after.players.has(child) }
+  stays_in_goal = if before.keeper == child { after.keeper == child }
+  stays_on and stays_in_goal
 }
 
 // The order only sorts the squad, so a wrong one couldn't drop a child or change a limit.
