@@ -3,7 +3,7 @@
 import ./clock { Length }
 import ./fixture { Fixture }
 import ./guarantee { TeamSize }
-import ./lineup { Frame, Lineup }
+import ./lineup { Frame, Lineup, empty_field }
 import ./timeline { Tick }
 
 // The children who may be picked, and the most minutes that each may play. When a gap has to be
@@ -24,7 +24,7 @@ pub fn frames(
     keeps_rules(fixture, ticks[at], team_size, allowances, result[..at], result[at].lineup)
   }
 
-  var drafted = List<Frame>(), left = copy allowances, lineup = Lineup { players: [], keeper: none }
+  var drafted = List<Frame>(), left = copy allowances, lineup = empty_field
   for now, tick in ticks {
     invariant drafted.size == now and lineup.players.size <= team_size
     invariant if drafted.last() is some(last) { last.lineup == lineup }
@@ -110,11 +110,7 @@ pub spec fn keeps_rules(
 pub spec fn is_legal(lineup: Lineup, team_size: Int) -> Bool {
   lineup.players.size <= team_size
     and (every i in 0..lineup.players.size { not lineup.players[..i].has(lineup.players[i]) })
-    and if lineup.keeper is some(keeper) {
-      lineup.players.has(keeper)
-    } else {
-      lineup.players.size == 0
-    }
+    and lineup.has_one_keeper()
 }
 
 // Keeps as much of the wanted lineup as is ready to play, and fills it up from the others who are.

@@ -1,19 +1,30 @@
 // Drafts the substitutions for the season's next match.
+part proofs/plan
+
 import time
 import ./clock { Time }
 import ./draft { Allowances }
 import ./fixture { Fixture }
-import ./lineup { Frame, Lineup }
+import ./lineup { Frame, Lineup, empty_field }
 import ./problem { BadMatch }
 import ./proposal { Proposal }
 import ./report { MatchReport, Report }
 import ./season { Child, Season, played_on }
-import ./sheet { Substitution, TeamSheet }
+import ./sheet { Substitution, TeamSheet, leads_to }
 import ./timeline { Tick }
 
 // There is a frame for each tick. `after` is the season if the plan is followed, so its last match
 // is the planned one.
-pub data Plan { ticks: List<Tick>, frames: List<Frame>, before: Report, after: Report }
+pub type Plan {
+  pub readonly ticks: List<Tick>,
+  pub readonly frames: List<Frame>,
+  pub readonly before: Report,
+  pub readonly after: Report,
+}
+  claim @frames.size == @ticks.size and timeline.is_in_order(@ticks)
+  claim every at, frame in @frames {
+    frame.minute == @ticks[at].minute and frame.lineup.has_one_keeper()
+  }
 
 // A substitution, and the lineup that it makes.
 pub data Change { substitution: Substitution, lineup: Lineup, is_at_break: Bool }
@@ -27,9 +38,6 @@ pub fn for_match(season: Season, fixture: Fixture) -> Plan fails BadMatch {
   }
 
   claim if succeeds { result.ticks == timeline.of(fixture).ticks }
-  claim if succeeds {
-    result.frames.map(frame => frame.minute) == result.ticks.map(tick => tick.minute)
-  }
 
   // Every lineup is legal, is for a minute when play isn't stopped, and has only children who are
   // there.
@@ -152,21 +160,87 @@ pub fn Plan.outcome(self) -> MatchReport {
 
 // The first change puts the starters on. There are none if the match has no minutes of play.
 pub fn Plan.changes(self) -> List<Change> {
-  var changes = List<Change>(), previous = Lineup { players: [], keeper: none }
+  // A coach who makes each change at its time has the planned lineup in every minute.
+  claim every frame in @frames {
+    leads_to([], none, made_by(result, frame.minute), frame.lineup)
+  }
+
+  // They are in order, and each tells the truth about the minute that it's for.
+  claim is_in_order(result)
+  claim every change in result {
+    any at in 0..@frames.size { change.describes(@ticks, @frames, at) }
+  }
+
+  claim if @frames.size > 0 { result.size > 0 and result[0].describes(@ticks, @frames, 0) }
+
+  var changes = List<Change>(), previous = empty_field
   for at, frame in @frames {
-    substitution = Substitution.between(previous, frame.lineup, Time { minute: frame.minute })
-    if at == 0 or not substitution.is_empty() {
-      changes.push(Change { substitution, lineup: frame.lineup, is_at_break: @ticks[at].is_break })
+    invariant previous == if at == 0 { empty_field } else { @frames[at - 1].lineup }
+    invariant if at > 0 {
+      changes.size > 0 and changes[0].describes(@ticks, @frames, 0)
     }
 
+    invariant every change in changes {
+      at > 0 and change.substitution.at.minute <= @frames[at - 1].minute
+    }
+
+    invariant is_in_order(changes)
+    invariant every change in changes {
+      any earlier in 0..at { change.describes(@ticks, @frames, earlier) }
+    }
+
+    invariant leads_to([], none, substitutions(changes), previous)
+    invariant every earlier in @frames[..at] {
+      leads_to([], none, made_by(changes, earlier.minute), earlier.lineup)
+    }
+
+    substitution = Substitution.between(previous, frame.lineup, Time { minute: frame.minute })
+    prove every earlier in @frames[..at] { earlier.minute < frame.minute }
+    spec so_far = changes
+    proof difference_leads_on(substitutions(changes), previous, substitution, frame.lineup)
+    if at == 0 or not substitution.is_empty() {
+      changes.push(Change { substitution, lineup: frame.lineup, is_at_break: @ticks[at].is_break })
+      proof later_change(so_far, changes[changes.size - 1], changes)
+    }
+
+    proof all_are_made(changes, frame.minute)
     previous = frame.lineup
   }
 
   changes
 }
 
+spec fn substitutions(changes: [Change]) -> [Substitution] {
+  changes.map(change => change.substitution)
+}
+
+spec fn made_by(changes: [Change], minute: Int) -> [Substitution] {
+  substitutions(changes).filter(made => made.at.minute <= minute)
+}
+
+spec fn is_in_order(changes: [Change]) -> Bool {
+  every later in 0..changes.size {
+    every earlier in 0..later {
+      changes[earlier].substitution.at.minute < changes[later].substitution.at.minute
+    }
+  }
+}
+
+spec fn Change.describes(self, ticks: [Tick], frames: [Frame], at: Int) -> Bool {
+  frames.get(at) is some(frame)
+    and ticks.get(at) == Tick { minute: @substitution.at.minute, is_break: @is_at_break }
+    and @lineup == frame.lineup
+    and @substitution.is_difference(
+      if at == 0 { empty_field } else { frames[at - 1].lineup },
+      frame.lineup,
+    )
+}
+
 // The plan as a coach would record it after the match.
 pub fn Plan.sheet(self) -> TeamSheet {
+  // The sheet has the planned lineup in every minute.
+  claim every frame in @frames { result.gives(frame) } by { sheet_gives(result, @changes(), frame) }
+
   changes = @changes()
   first = changes.first() else return TeamSheet { starters: [] }
   TeamSheet {

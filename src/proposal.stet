@@ -3,7 +3,7 @@ import ./cost { Cost, Duty, Entrant }
 import ./draft
 import ./fixture { Fixture }
 import ./guarantee { Policy }
-import ./lineup { Lineup }
+import ./lineup { Lineup, empty_field }
 import ./report { Report }
 import ./rota { Role, Spell }
 import ./season { Season }
@@ -127,7 +127,7 @@ fn minutes_available(child: Str, fixture: Fixture, ticks: [Tick]) -> Size {
 }
 
 fn lineup_of(names: [Text], roles: [Role]) -> Lineup {
-  var lineup = Lineup { players: [], keeper: none }
+  var lineup = empty_field
   for child, role in roles {
     if role != :bench { lineup.players.push(names[child]) }
     if role == :goal { lineup.keeper = names[child] }

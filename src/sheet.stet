@@ -4,7 +4,7 @@ part proofs/sheet
 import json { Json }
 import ./clock { Time }
 import ./fixture { Fixture }
-import ./lineup { Frame, Lineup }
+import ./lineup { Frame, Lineup, empty_field }
 import ./problem { Problem }
 import ./timeline { Timeline }
 
@@ -34,8 +34,18 @@ pub spec fn TeamSheet.has_on(self, child: Text, minute: Int) -> Bool {
 
 // The frame has the players and the goalkeeper that the sheet gives for its minute.
 pub spec fn TeamSheet.gives(self, frame: Frame) -> Bool {
-  frame.lineup.keeper == keeper_after(@keeper, @made_by(frame.minute)) and every child: Text {
-    frame.lineup.players.has(child) == @has_on(child, frame.minute)
+  leads_to(@starters, @keeper, @made_by(frame.minute), frame.lineup)
+}
+
+// Making those substitutions in order, from that start, leaves this lineup on the field.
+pub spec fn leads_to(
+  starters: [Text],
+  keeper: Text?,
+  made: [Substitution],
+  lineup: Lineup,
+) -> Bool {
+  lineup.keeper == keeper_after(keeper, made) and every child: Text {
+    lineup.players.has(child) == is_on_after(starters, made, child)
   }
 }
 
@@ -79,7 +89,7 @@ pub fn TeamSheet.replay(self, fixture: Fixture, play: Timeline, team_size: Int) 
     }
   }
 
-  var lineup = Lineup { players: [], keeper: none }
+  var lineup = empty_field
   Substitution { at: fixture.kickoff(), on: @starters, keeper: @keeper }.apply_to(edit lineup)
   in_order = @substitutions.sorted_by(substitution => substitution.at.minute)
   prove in_order == @in_time_order() by {
@@ -93,13 +103,13 @@ pub fn TeamSheet.replay(self, fixture: Fixture, play: Timeline, team_size: Int) 
 
   var made = 0, frames = List<Frame>()
   for done, tick in play.ticks {
-    invariant made <= in_order.size and @leads_to(in_order[..made], lineup)
+    invariant made <= in_order.size and leads_to(@starters, @keeper, in_order[..made], lineup)
     invariant made == 0
       or (done > 0 and in_order[made - 1].at.minute <= play.ticks[done - 1].minute)
     invariant every frame in frames { @gives(frame) }
 
     while in_order.get(made) is some(next) and next.at.minute <= tick.minute {
-      invariant made <= in_order.size and @leads_to(in_order[..made], lineup)
+      invariant made <= in_order.size and leads_to(@starters, @keeper, in_order[..made], lineup)
       invariant made == 0 or in_order[made - 1].at.minute <= tick.minute
 
       next.apply_to(edit lineup)
@@ -163,12 +173,24 @@ fn Substitution.apply_to(self, edit lineup: Lineup) fails Problem {
 
 // The substitution that turns one lineup into another.
 pub fn Substitution.between(before: Lineup, after: Lineup, at: Time) -> Substitution {
+  claim result.at == at and result.is_difference(before, after)
+
   Substitution {
     at,
     off: before.players.filter(child => not after.has(child)),
     on: after.players.filter(child => not before.has(child)),
     keeper: if after.keeper == before.keeper { none } else { after.keeper },
   }
+}
+
+// It names just those who come off, those who come on, and any new goalkeeper.
+pub spec fn Substitution.is_difference(self, before: Lineup, after: Lineup) -> Bool {
+  names_the_players = every child: Text {
+    @off.has(child) == (before.players.has(child) and not after.players.has(child))
+      and @on.has(child) == (after.players.has(child) and not before.players.has(child))
+  }
+
+  names_the_players and @keeper == if after.keeper == before.keeper { none } else { after.keeper }
 }
 
 pub fn Substitution.is_empty(self) -> Bool {

@@ -1,0 +1,61 @@
+// Why a plan's substitutions give its lineups.
+part of plan
+
+proof fn difference_leads_on(
+  made: [Substitution],
+  before: Lineup,
+  next: Substitution,
+  after: Lineup,
+) {
+  require before.has_one_keeper() and after.has_one_keeper()
+  require leads_to([], none, made, before) and next.is_difference(before, after)
+  claim leads_to([], none, made + [next], after)
+  claim if next.is_empty() { leads_to([], none, made, after) }
+}
+
+proof fn later_change(before: [Change], change: Change, after: [Change]) {
+  require after == before + [change]
+  claim substitutions(after) == substitutions(before) + [change.substitution]
+  claim every minute in 0..change.substitution.at.minute {
+    made_by(after, minute) == made_by(before, minute)
+  }
+}
+
+proof fn all_are_made(changes: [Change], minute: Int) {
+  require every change in changes { change.substitution.at.minute <= minute }
+  claim made_by(changes, minute) == substitutions(changes)
+}
+
+// A first change that puts a lineup on an empty field is the same as starting with that lineup.
+proof fn first_change_as_starters(first: Substitution, start: Lineup, rest: [Substitution]) {
+  require first.is_difference(empty_field, start)
+  claim sheet.keeper_after(none, [first] + rest) == sheet.keeper_after(start.keeper, rest)
+  claim every child: Text {
+    sheet.is_on_after([], [first] + rest, child) == sheet.is_on_after(start.players, rest, child)
+  }
+
+  if rest.size > 0 {
+    first_change_as_starters(first, start, rest[..rest.size - 1])
+  }
+}
+
+proof fn sheet_gives(written: TeamSheet, changes: [Change], frame: Frame) {
+  require changes.size > 0 and is_in_order(changes)
+  require changes[0].substitution.is_difference(empty_field, changes[0].lineup)
+  require changes[0].substitution.at.minute <= frame.minute
+  require written.starters == changes[0].lineup.players
+    and written.keeper == changes[0].lineup.keeper
+  require written.substitutions == substitutions(changes[1..])
+  require leads_to([], none, made_by(changes, frame.minute), frame.lineup)
+  claim written.gives(frame)
+
+  rest = written.substitutions
+  stable_sorts_agree(rest, written.in_time_order(), rest, (a, b) => a.at.minute < b.at.minute)
+  prove substitutions(changes) == [changes[0].substitution] + rest
+  prove made_by(changes, frame.minute) == [changes[0].substitution] + written.made_by(frame.minute)
+  first_change_as_starters(
+    changes[0].substitution,
+    changes[0].lineup,
+    written.made_by(frame.minute),
+  )
+}
