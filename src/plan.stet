@@ -30,7 +30,19 @@ pub type Plan {
 pub data Change { substitution: Substitution, lineup: Lineup, is_at_break: Bool }
 
 pub fn for_match(season: Season, fixture: Fixture) -> Plan fails BadMatch {
+  // It refuses only a mistake in the records, and never because a plan is hard to make.
+  claim if report.check(season) returns so_far
+      and so_far.check_can_follow(season, fixture) succeeds
+      and timeline.of(fixture) succeeds {
+    succeeds
+  }
+
+  // It starts from the season's own report, and the minutes that it shows are those of its lineups.
   claim if succeeds { identical(result.before, report.check(season)) }
+  claim if succeeds {
+    result.after.matches.last() is some(planned)
+      and planned.counts(season.squad(fixture.date), fixture, result.frames)
+  }
 
   // No minute of play goes without a lineup.
   claim if succeeds {

@@ -127,11 +127,21 @@ pub fn Report.add(edit self, season: Season, fixture: Fixture, play: Timeline, f
     and added.date == fixture.date
     and added.counts(season.squad(fixture.date), fixture, frames)
 
+  // Each child is judged by their own minutes, and by what was left of their limit at the kickoff.
+  claim every at, child in season.squad(fixture.date) {
+    @matches[@matches.size - 1].lines.get(at) is some(line)
+      and line.follows(season.policy, (old self).minutes_left(season.policy, child, fixture.date))
+  }
+
   policy = season.policy
   squad = season.squad(fixture.date)
   var lines = List<Line>()
   for done, child in squad {
     invariant lines.size == done
+    invariant every at, line in lines {
+      line.follows(policy, (old self).minutes_left(policy, squad[at], fixture.date))
+    }
+
     invariant every at, line in lines {
       line.child == squad[at].name and line.tally.counts(line.child, fixture, frames)
     }
@@ -158,6 +168,16 @@ pub spec fn MatchReport.counts(self, squad: [Child], fixture: Fixture, frames: [
   @lines.size == squad.size and every at, line in @lines {
     line.child == squad[at].name and line.tally.counts(line.child, fixture, frames)
   }
+}
+
+// The line's other figures are what the policy makes of its minutes.
+spec fn Line.follows(self, policy: Policy, allowance: Int) -> Bool {
+  Tally { available, played, in_goal } = @tally
+  @owed.units == min(available * policy.guarantee_percent, allowance * 100)
+    and @credited.units == played * 100 - in_goal * (100 - policy.goal_credit_percent)
+    and @shortfall.units == max(@owed.units - @credited.units, 0)
+    and @over_daily_limit == max(played - allowance, 0)
+    and @over_goal_limit == max(in_goal - (policy.goal_limit else in_goal), 0)
 }
 
 fn Line.of(child: Str, policy: Policy, minutes: Tally, allowance: Length) -> Line {
