@@ -1,70 +1,16 @@
 // Plays whole seasons, drawn at random, and compares the library with a slow model that is written
 // from the rules and calls none of the library's functions.
 import random
-import time
 import ./clock { Time }
-import ./fixture { Arrival, Fixture, Period, Stoppage, TimeAway }
+import ./fixture { Fixture, Period }
 import ./guarantee { Minutes, Policy }
 import ./plan
-import ./report
-import ./season { Child, PlayedMatch, Season }
-import ./sheet { TeamSheet }
+import ./problem { BadMatch }
+import ./report { Line, MatchReport, Report, Standing }
+import ./samples { random_changing_team, random_fixture, random_sheet, random_slip, random_team }
+import ./season { PlayedMatch, Season }
+import ./sheet { Substitution, TeamSheet }
 import ./tally { Tally }
-
-fn random_team(edit rng: random.Rng) -> Season {
-  policy = Policy {
-    team_size: rng.between(1, 5),
-    guarantee_percent: rng.between(0, 100),
-    goal_credit_percent: rng.between(0, 100),
-    goal_limit: if rng.chance(0.5) { rng.below(30) } else { none },
-    daily_limit: if rng.chance(0.5) { rng.below(70) } else { none },
-  }
-
-  children = List.filled_by(rng.between(1, 8), number => {
-    Child {
-      name: "child {number}",
-      daily_limit: if rng.chance(0.2) { rng.below(50) } else { none },
-    }
-  })
-
-  Season { policy, children }
-}
-
-// There are two matches a day, three hours apart. Periods start far enough apart for any stoppages.
-fn random_fixture(edit rng: random.Rng, team: Season, number: Int) -> Fixture {
-  kickoff = 600 + number % 2 * 180
-  periods = List.filled_by(rng.between(1, 3), period => {
-    minutes = rng.below(21)
-    breaks: List<clock.Length> = List.filled_by(rng.below(3), _ => rng.between(0, minutes))
-    Period { start: Time { minute: kickoff + period * 40 }, minutes, breaks }
-  })
-
-  var fixture = Fixture {
-    date: time.Date { year: 2027, month: 3, day: 1 + number / 2 },
-    periods,
-    running_clock: rng.chance(0.5),
-    ended_at: if rng.chance(0.2) { Time { minute: kickoff + rng.below(100) } } else { none },
-  }
-
-  for _ in 0..rng.below(3) {
-    from = kickoff - 5 + rng.below(100)
-    until = from + rng.below(11)
-    fixture.stoppages.push(Stoppage { from: Time { minute: from }, until: Time { minute: until } })
-  }
-
-  for child in team.children {
-    from = Time { minute: kickoff + rng.below(60) }
-    away = TimeAway { child: child.name, from, until: Time { minute: from.minute + rng.below(60) } }
-    if rng.chance(0.15) {
-      fixture.arrivals.push(Arrival { child: child.name, at: from })
-    }
-
-    if rng.chance(0.15) { fixture.injuries.push(away) }
-    if rng.chance(0.1) { fixture.absences.push(TimeAway { child: child.name }) }
-  }
-
-  fixture
-}
 
 fn in_stoppage(fixture: Fixture, minute: Int) -> Bool {
   fixture.stoppages.any(stop => minute >= stop.from.minute and minute < stop.until.minute)
@@ -97,6 +43,31 @@ fn minutes_of_play(fixture: Fixture) -> List<(Int, Int)> {
   minutes
 }
 
+fn end_of(fixture: Fixture) -> Int {
+  last = fixture.periods[fixture.periods.size - 1]
+  var end: Int = last.start.minute
+  while match_clock(fixture, last, end) < last.minutes { end += 1 }
+  max(min(end, fixture.ended_at?.minute else end), kickoff_of(fixture))
+}
+
+fn kickoff_of(fixture: Fixture) -> Int { fixture.periods[0].start.minute }
+
+fn squad_for(team: Season, fixture: Fixture) -> List<Text> {
+  var names = List<Text>()
+  for child in team.children {
+    if child.joined is some(first) and fixture.date < first { continue }
+    if child.left is some(last) and fixture.date > last { continue }
+    names.push(child.name)
+  }
+
+  names
+}
+
+fn daily_limits(team: Season) -> Map<Text, Int> {
+  league = team.policy.daily_limit else 1440
+  Map.of(team.children, child => (child.name, Int(min(child.daily_limit else 1440, league))))
+}
+
 fn is_there(fixture: Fixture, name: Str, minute: Int) -> Bool {
   fixture.arrivals.all(arrival => arrival.child != name or arrival.at.minute <= minute)
     and (fixture.injuries + fixture.absences).all(
@@ -125,7 +96,7 @@ fn follow(
   sheet: TeamSheet,
   edit left: Map<Text, Int>,
 ) -> List<Tally> {
-  names = team.children.map(child => child.name)
+  names = squad_for(team, fixture)
   minutes = minutes_of_play(fixture)
   for at, (minute, breaks) in minutes {
     able = names.filter(name => is_there(fixture, name, minute) and left[name] > 0)
@@ -155,12 +126,7 @@ test "every plan keeps the rules, and every report matches the model" (seed: u32
   var left = Map<Text, Int>(), behind = team.children.map(_ => 0)
   policy = team.policy
   for number in 0..4 {
-    if number % 2 == 0 {
-      for child in team.children {
-        left[child.name] = min(child.daily_limit else 1440, policy.daily_limit else 1440)
-      }
-    }
-
+    if number % 2 == 0 { left = daily_limits(team) }
     fixture = random_fixture(edit rng, team, number)
     drafted = plan.for_match(team, fixture)
     left_at_kickoff = copy left
@@ -177,6 +143,135 @@ test "every plan keeps the rules, and every report matches the model" (seed: u32
       expect line.tally == tallies[child]
       expect line.shortfall == Minutes.units(max(owed - credited, 0))
       expect checked.standings[line.child].behind == Minutes.units(behind[child])
+    }
+  }
+}
+
+// Follows any sheet by the watch, and returns the squad's minutes, or none if it can't be true.
+fn read_sheet(team: Season, fixture: Fixture, sheet: TeamSheet) -> Map<Text, Tally>? {
+  squad = squad_for(team, fixture)
+  (kickoff, end) = (kickoff_of(fixture), end_of(fixture))
+  in_play = minutes_of_play(fixture).map(((minute, _)) => minute)
+  if sheet.substitutions.any(made => not kickoff <= made.at.minute <= end) { return none }
+
+  start = Substitution { at: Time { minute: kickoff }, on: sheet.starters, keeper: sheet.keeper }
+  entries = [start] + sheet.substitutions
+  var tallies = Map.of(squad, name => (name, Tally { available: 0, played: 0, in_goal: 0 }))
+  var is_in_goal = Map<Text, Bool>()  // This has just the children on the field.
+  for minute in kickoff..=end {
+    for made in entries.filter(entry => entry.at.minute == minute) {
+      for name in made.off { _ = try is_in_goal.swap_remove(name) }
+      for name in made.on {
+        if is_in_goal.has(name) or not squad.has(name) { return none }
+        is_in_goal[name] = false
+      }
+
+      if made.keeper is some(keeper) {
+        if not is_in_goal.has(keeper) { return none }
+        for name, edit in_goal in is_in_goal { in_goal = name == keeper }
+      }
+    }
+
+    if not in_play.has(minute) { continue }
+    if is_in_goal.size > team.policy.team_size { return none }
+    if is_in_goal.size > 0 and not is_in_goal.values().has(true) { return none }
+    for name, edit minutes in tallies {
+      if not is_there(fixture, name, minute) { continue }
+      minutes.available += 1
+      if is_in_goal.has(name) { minutes.played += 1 }
+      if is_in_goal.get(name) == true { minutes.in_goal += 1 }
+    }
+  }
+
+  tallies
+}
+
+// Adds a match to the model's report. `left` is what remained of the daily limits at its kickoff.
+fn add_match(
+  edit expected: Report,
+  policy: Policy,
+  fixture: Fixture,
+  tallies: Map<Text, Tally>,
+  left: Map<Text, Int>,
+) {
+  var lines = List<Line>()
+  for child, minutes in tallies {
+    Tally { available, played, in_goal } = minutes
+    owed = Minutes.units(min(available * policy.guarantee_percent, left[child] * 100))
+    credited = Minutes.units((played - in_goal) * 100 + in_goal * policy.goal_credit_percent)
+    lines.push(Line {
+      child,
+      tally: minutes,
+      credited,
+      owed,
+      shortfall: max(owed - credited, 0),
+      over_daily_limit: max(played - left[child], 0),
+      over_goal_limit: max(in_goal - (policy.goal_limit else 1440), 0),
+    })
+
+    edit standing = expected.standings[child]
+    standing.available += available
+    standing.played += played
+    standing.in_goal += in_goal
+    standing.credited += credited
+    standing.behind = max(standing.behind + owed - credited, 0)
+  }
+
+  expected.matches.push(MatchReport {
+    date: fixture.date,
+    kickoff: Time { minute: kickoff_of(fixture) },
+    end: Time { minute: end_of(fixture) },
+    minutes: minutes_of_play(fixture).size,
+    lines,
+  })
+}
+
+fn sheet_by_hand(edit rng: random.Rng, team: Season, fixture: Fixture) -> TeamSheet {
+  squad = squad_for(team, fixture)
+  random_sheet(edit rng, squad, team.policy.team_size, kickoff_of(fixture), end_of(fixture))
+}
+
+test "a season kept by hand matches the model, and plans made from it keep the rules" (seed: u32) {
+  set_time_limit(120s)
+  var rng = random.new(seed), team = random_changing_team(edit rng), left = Map<Text, Int>()
+  var expected = Report {
+    matches: [],
+    standings: Map.of(team.children, child => (child.name, Standing {})),
+  }
+
+  for number in 0..6 {
+    if number % 2 == 0 { left = daily_limits(team) }
+    fixture = random_fixture(edit rng, team, number)
+    if number % 2 == 1 {
+      var left_if_planned = copy left
+      planned = plan.for_match(team, fixture).sheet()
+      expect read_sheet(team, fixture, planned)?.values()
+        == follow(team, fixture, planned, edit left_if_planned)
+    }
+
+    sheet = sheet_by_hand(edit rng, team, fixture)
+    tallies = read_sheet(team, fixture, sheet) else panic("the sheet has no slips")
+    add_match(edit expected, team.policy, fixture, tallies, left)
+    for name, minutes in tallies { left[name] = max(left[name] - minutes.played, 0) }
+    team.matches.insert(rng.between(0, number), PlayedMatch.new(fixture, sheet))
+  }
+
+  expect report.check(team) == expected
+}
+
+test "a sheet with a stray entry is refused just when it can't be true" (seed: u32) {
+  set_time_limit(120s)
+  var rng = random.new(seed), team = random_changing_team(edit rng)
+  fixture = random_fixture(edit rng, team, 2)
+  for _ in 0..10 {
+    var sheet = sheet_by_hand(edit rng, team, fixture)
+    slip = random_slip(edit rng, team, kickoff_of(fixture), end_of(fixture))
+    sheet.substitutions.insert(rng.between(0, sheet.substitutions.size), slip)
+    team.matches = [PlayedMatch.new(fixture, sheet)]
+    if read_sheet(team, fixture, sheet) is some(tallies) {
+      expect report.check(team).matches[0].lines.map(line => line.tally) == tallies.values()
+    } else {
+      expect report.check(team) fails BadMatch { .. }
     }
   }
 }
