@@ -26,13 +26,20 @@ fn match_clock(fixture: Fixture, period: Period, minute: Int) -> Int {
   shown
 }
 
+// When the period ends, unless the match is cut short.
+fn full_time(fixture: Fixture, period: Period) -> Int {
+  var end: Int = period.start.minute
+  while match_clock(fixture, period, end) < period.minutes { end += 1 }
+  end
+}
+
 // Returns each minute of play, and how many breaks there have been by then.
-fn minutes_of_play(fixture: Fixture) -> List<(Int, Int)> {
+pub fn minutes_of_play(fixture: Fixture) -> List<(Int, Int)> {
   var minutes = List<(Int, Int)>(), earlier_breaks = 0
   for period in fixture.periods {
-    for minute in period.start.minute..period.start.minute + 40 {
+    for minute in period.start.minute..full_time(fixture, period) {
       shown = match_clock(fixture, period, minute)
-      is_over = shown >= period.minutes or (fixture.ended_at is some(end) and minute >= end.minute)
+      is_over = fixture.ended_at is some(end) and minute >= end.minute
       if is_over or in_stoppage(fixture, minute) { continue }
       minutes.push((minute, earlier_breaks + 1 + period.breaks.count(offset => offset <= shown)))
     }
@@ -44,9 +51,7 @@ fn minutes_of_play(fixture: Fixture) -> List<(Int, Int)> {
 }
 
 fn end_of(fixture: Fixture) -> Int {
-  last = fixture.periods[fixture.periods.size - 1]
-  var end: Int = last.start.minute
-  while match_clock(fixture, last, end) < last.minutes { end += 1 }
+  end = full_time(fixture, fixture.periods[fixture.periods.size - 1])
   max(min(end, fixture.ended_at?.minute else end), kickoff_of(fixture))
 }
 
@@ -63,12 +68,12 @@ fn squad_for(team: Season, fixture: Fixture) -> List<Text> {
   names
 }
 
-fn daily_limits(team: Season) -> Map<Text, Int> {
+pub fn daily_limits(team: Season) -> Map<Text, Int> {
   league = team.policy.daily_limit else 1440
   Map.of(team.children, child => (child.name, Int(min(child.daily_limit else 1440, league))))
 }
 
-fn is_there(fixture: Fixture, name: Str, minute: Int) -> Bool {
+pub fn is_there(fixture: Fixture, name: Str, minute: Int) -> Bool {
   fixture.arrivals.all(arrival => arrival.child != name or arrival.at.minute <= minute)
     and (fixture.injuries + fixture.absences).all(
       away => away.child != name or minute < away.from.minute or minute >= away.until.minute
@@ -148,7 +153,7 @@ test "every plan keeps the rules, and every report matches the model" (seed: u32
 }
 
 // Follows any sheet by the watch, and returns the squad's minutes, or none if it can't be true.
-fn read_sheet(team: Season, fixture: Fixture, sheet: TeamSheet) -> Map<Text, Tally>? {
+pub fn read_sheet(team: Season, fixture: Fixture, sheet: TeamSheet) -> Map<Text, Tally>? {
   squad = squad_for(team, fixture)
   (kickoff, end) = (kickoff_of(fixture), end_of(fixture))
   in_play = minutes_of_play(fixture).map(((minute, _)) => minute)
@@ -226,7 +231,7 @@ fn add_match(
   })
 }
 
-fn sheet_by_hand(edit rng: random.Rng, team: Season, fixture: Fixture) -> TeamSheet {
+pub fn sheet_by_hand(edit rng: random.Rng, team: Season, fixture: Fixture) -> TeamSheet {
   squad = squad_for(team, fixture)
   random_sheet(edit rng, squad, team.policy.team_size, kickoff_of(fixture), end_of(fixture))
 }
@@ -310,3 +315,5 @@ test "of two children who are alike, the one still behind never gets the lesser 
 test "that holds when the daily limit forces a change of keeper between breaks" {
   expect_behind_are_favored(949103713)
 }
+
+test "that holds when the keepers are chosen a second time" { expect_behind_are_favored(1503) }

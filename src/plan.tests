@@ -55,6 +55,14 @@ test "a player who has to come off between breaks is replaced" {
   expect plan.changes().map(change => change.is_at_break) == [true, false]
 }
 
+test "a child who will reach their daily limit still takes a turn in goal before then" {
+  next = match_on(6, "10:00", `, "absences": [{"child": "Cy"}, {"child": "Di"}]`)
+  var team = four_children([], `, "goal_limit": 20`, ", \"next\": {next}")
+  team.children[0].daily_limit = each(25, 30)
+  lines = for_match(team, team.next else panic("it was given")).outcome().lines
+  expect lines.map(line => line.tally.in_goal) == [20, 20, 0, 0]
+}
+
 test "a child who has left the team isn't picked" {
   var team = four_children([], more: ", \"next\": {match_on(6, "10:00")}")
   team.children[0].left = time.Date { year: 2027, month: 3, day: 5 }

@@ -3,7 +3,7 @@ import ./cost { Cost, Duty, Entrant }
 import ./draft
 import ./fixture { Fixture }
 import ./guarantee { Policy }
-import ./lineup { Lineup, empty_field }
+import ./lineup { Frame, Lineup, empty_field }
 import ./report { Report }
 import ./rota { Role, Spell }
 import ./season { Season }
@@ -27,6 +27,9 @@ data Outcome { empty_minutes: Int, changes_between_breaks: Int, cost: Cost }
 
 Outcome is Ordered
 
+// With the players settled, there is far less to search.
+const keepers_effort = rota.default_effort / 10
+
 pub fn make(season: Season, before: Report, fixture: Fixture, ticks: [Tick]) -> Proposal {
   policy = season.policy
   squad = season.squad(fixture.date).sorted_by(child => -before.standings[child.name].behind)
@@ -41,8 +44,16 @@ pub fn make(season: Season, before: Report, fixture: Fixture, ticks: [Tick]) -> 
   })
 
   roles = roles_at_breaks(policy, fixture, ticks, entrants)
-  planner = Planner { policy, fixture, ticks, entrants, roles }
-  order = planner.best_order()
+  var planner = Planner { policy, fixture, ticks, entrants, roles }, order = entrants.keys()
+  outcome = planner.improve_order(edit order)
+  if outcome.empty_minutes > 0 or outcome.changes_between_breaks > 0 {
+    second_try = Planner { ..planner, roles: planner.roles_with_new_keepers(order) }
+    if second_try.outcome(order) < outcome {
+      planner = second_try
+      _ = planner.improve_order(edit order)
+    }
+  }
+
   Proposal { wanted: planner.wanted(order), order }
 }
 
@@ -68,28 +79,57 @@ fn roles_at_breaks(
 
 // The rota can't tell who will fill a gap between breaks, so it may leave the wrong child with the
 // worse match. This has children trade places for as long as the minutes that are really drafted
-// get better.
-fn Planner.best_order(self) -> List<Text> {
-  var order = @entrants.keys(), best = @outcome(order), steps_left = rota.default_effort
+// get better. It returns the outcome of the order that it leaves.
+fn Planner.improve_order(self, edit order: List<Text>) -> Outcome {
+  var best = @outcome(order), steps_left = rota.default_effort
   loop {
     before = best
     for one in 0..order.size {
       for other in 0..one {
         steps_left -= @ticks.size * order.size
-        if steps_left <= 0 { return order }
+        if steps_left <= 0 { return best }
         order.swap(one, other)
         outcome = @outcome(order)
         if outcome < best { best = outcome } else { order.swap(one, other) }
       }
     }
 
-    if best == before { return order }
+    if best == before { return best }
   }
 }
 
-fn Planner.outcome(self, order: [Text]) -> Outcome {
+// Nor can the rota tell when a child's daily limit will run out, so it keeps such a child out of
+// goal altogether. This keeps the players that are really drafted, and shares goal out among them
+// again.
+fn Planner.roles_with_new_keepers(self, order: [Text]) -> Map<Int, List<Role>> {
+  frames = @frames(order)
+  var starts = List<Frame>(), spells = List<Spell>(), at = 0
+  for part in split_at_breaks(@ticks) {
+    played = frames[at..at + part.size]
+    present: List<Size> = order.map(child => played.count(frame => frame.lineup.has(child)))
+    starts.push(played[0])
+    spells.push(Spell { minutes: part.size, present })
+    at += part.size
+  }
+
+  entrants = order.map(child => @entrants[child])
+  var by_minute = Map<Int, List<Role>>()
+  for spell, roles in rota.choose(@policy, entrants, spells, keepers_effort) {
+    edit start = starts[spell]
+    start.lineup.keeper = lineup_of(order, roles).keeper
+    by_minute[start.minute] = order.map(child => role_in(start.lineup, child))
+  }
+
+  by_minute
+}
+
+fn Planner.frames(self, order: [Text]) -> List<Frame> {
   allowances = Map.of(order, child => (child, @entrants[child].allowance))
-  frames = draft.frames(@fixture, @ticks, @policy.team_size, allowances, @wanted(order))
+  draft.frames(@fixture, @ticks, @policy.team_size, allowances, @wanted(order))
+}
+
+fn Planner.outcome(self, order: [Text]) -> Outcome {
+  frames = @frames(order)
   var outcome = Outcome { empty_minutes: 0, changes_between_breaks: 0, cost: Cost {} }
   for at, frame in frames {
     outcome.empty_minutes += min(@policy.team_size, order.size) - frame.lineup.players.size
@@ -134,4 +174,8 @@ fn lineup_of(names: [Text], roles: [Role]) -> Lineup {
   }
 
   lineup
+}
+
+fn role_in(lineup: Lineup, child: Str) -> Role {
+  if not lineup.has(child) { :bench } else if lineup.is_in_goal(child) { :goal } else { :outfield }
 }
