@@ -2,13 +2,13 @@
 // from the rules and calls none of the library's functions.
 import random
 import ./clock { Time }
-import ./fixture { Fixture, Period }
+import ./fixture { Arrival, Fixture, Period, TimeAway }
 import ./guarantee { Minutes, Policy }
 import ./plan
 import ./problem { BadMatch }
 import ./report { Line, MatchReport, Report, Standing }
 import ./samples { random_changing_team, random_fixture, random_sheet, random_slip, random_team }
-import ./season { PlayedMatch, Season }
+import ./season { Child, PlayedMatch, Season }
 import ./sheet { Substitution, TeamSheet }
 import ./tally { Tally }
 
@@ -297,9 +297,13 @@ fn expect_behind_are_favored(seed: u32) {
 
   next = Fixture { ..random_fixture(edit rng, team, 4), arrivals: [], injuries: [], absences: [] }
   drafted = plan.for_match(team, next)
-  for one in drafted.outcome().lines {
+  expect_favored_among(drafted.outcome().lines, drafted)
+}
+
+fn expect_favored_among(alike: [Line], drafted: plan.Plan) {
+  for one in alike {
     if drafted.after.standings[one.child].behind == 0 { continue }
-    for other in drafted.outcome().lines {
+    for other in alike {
       if drafted.before.standings[one.child].behind > drafted.before.standings[other.child].behind {
         expect one.credited >= other.credited
       }
@@ -317,3 +321,48 @@ test "that holds when the daily limit forces a change of keeper between breaks" 
 }
 
 test "that holds when the keepers are chosen a second time" { expect_behind_are_favored(1503) }
+
+// Gives the second child the first one's arrival, injuries and absences.
+fn copy_time_away(edit fixture: Fixture, from: Str, to: Str) {
+  fixture.arrivals.retain(late => late.child != to)
+  fixture.arrivals += fixture.arrivals
+    .filter(late => late.child == from)
+    .map(late => Arrival { ..late, child: to })
+  fixture.injuries = with_copies(fixture.injuries, from, to)
+  fixture.absences = with_copies(fixture.absences, from, to)
+}
+
+fn with_copies(times: [TimeAway], from: Str, to: Str) -> List<TimeAway> {
+  copies = times.filter(away => away.child == from).map(away => TimeAway { ..away, child: to })
+  times.filter(away => away.child != to) + copies
+}
+
+test "that holds of twins who are late, injured or absent together" (seed: u32) {
+  set_time_limit(120s)
+  var rng = random.new(seed), team = random_team(edit rng)
+  sibling = team.children[0].name
+  team.children.insert(rng.between(0, team.children.size), Child {
+    ..team.children[0],
+    name: "twin",
+  })
+
+  for number in [0, 2] {
+    fixture = random_fixture(edit rng, team, number)
+    team.matches.push(PlayedMatch.new(fixture, sheet_by_hand(edit rng, team, fixture)))
+  }
+
+  var next = random_fixture(edit rng, team, 4)
+  from = Time { minute: kickoff_of(next) + rng.below(20) }
+  away = TimeAway { child: sibling, from, until: Time { minute: from.minute + rng.below(60) } }
+  match rng.below(4) {
+    0 => next.arrivals.push(Arrival { child: sibling, at: from })
+    1 => next.injuries.push(away)
+    2 => next.absences.push(away)
+    else => {}
+  }
+
+  copy_time_away(edit next, sibling, "twin")
+  drafted = plan.for_match(team, next)
+  twins = drafted.outcome().lines.filter(line => line.child == sibling or line.child == "twin")
+  expect_favored_among(twins, drafted)
+}
