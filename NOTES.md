@@ -23,9 +23,10 @@ The spec is a short brief. These are the readings that the league should confirm
 6. Spare minutes go first to the children who are furthest behind over the season.
 
 ## Other rules
-- A plan's aims, from the most important: make no change between breaks; keep to the goal limit; give
-  everyone who is owed time some; leave the least shortfall in this match; help those furthest behind;
-  even out the season's shares of playing time and of time in goal.
+- A plan's aims, from the most important: leave the fewest places empty; make no change between breaks;
+  keep to the goal limit; give everyone who is owed time some; leave the least shortfall in this match;
+  help those furthest behind; even out the season's shares of playing time and of time in goal.
+- Minutes over the goal limit, and minutes behind, are weighed by their squares, so a plan spreads them.
 - So an old shortfall isn't made up by causing a new one, and a child whose stay or daily limit
   doesn't cover a whole spell between breaks is left short of it unless the team needs them.
 - The goal limit gives way to having a goalkeeper, and to changing only at breaks. The report says

@@ -172,7 +172,8 @@ fn SmallMatch.planned_misses(self) -> Misses? {
   }))
 }
 
-// The search isn't sure to find the best, so these are a fixed sample, and not generated.
+// The search isn't sure to find the best, so these are a fixed sample, and not generated. None of
+// them is the rare match in which a change between breaks keeps the team fuller (see plan.tests).
 test "a plan meets the aims as well as any can, for 500 small matches" {
   set_time_limit(120s)
   var seed: u32 = 0, compared = 0

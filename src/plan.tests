@@ -63,6 +63,14 @@ test "a child who will reach their daily limit still takes a turn in goal before
   expect lines.map(line => line.tally.in_goal) == [20, 20, 0, 0]
 }
 
+// Starting Ana would need no change between breaks, but would waste Ben's five minutes.
+test "keeping the team full comes before changing only at breaks" {
+  away = `, "absences": [{"child": "Ben", "from": "10:05"}, {"child": "Di"}]`
+  var team = four_children([], more: ", \"next\": {match_on(6, "10:00", away)}")
+  team.children[0].daily_limit = 10
+  expect for_match(team, team.next else panic("it was given")).played() == [10, 5, 40, 0]
+}
+
 test "a child who has left the team isn't picked" {
   var team = four_children([], more: ", \"next\": {match_on(6, "10:00")}")
   team.children[0].left = time.Date { year: 2027, month: 3, day: 5 }

@@ -47,6 +47,13 @@ test "a match that is abandoned at half-time lasts until then, so a change befor
   expect of(two_halves(`"ended_at": "10:24"`)).end == at("10:24")
 }
 
+test "a period may start just as the one before it ends, even if that ran late" {
+  periods = `"periods": [{"start": "10:00", "minutes": 20}, {"start": "10:20", "minutes": 20}]`
+  expect of(fixture_from(periods)).breaks() == "10:00 10:20"
+  expect of(two_halves(`"stoppages": [{"from": "10:05", "until": "10:10"}]`)).breaks()
+    == "10:00 10:15 10:25 10:35"
+}
+
 test "periods can't overlap" {
   expect of(
     two_halves(`"stoppages": [{"from": "10:05", "until": "10:11"}]`)
