@@ -41,7 +41,7 @@ pub fn check(season: Season) -> Report fails BadMatch {
 
   standings = Map.of(season.children, child => (child.name, Standing {}))
   var report = Report { matches: [], standings }
-  in_order = season.matches.sorted_by(played => start_of(played.fixture.value))
+  in_order = season.matches.sorted_by(played => place_in_season(played.fixture.value))
   for done, played in in_order {
     invariant report.adds_up(season.children, in_order[..done])
 
@@ -60,6 +60,11 @@ pub spec fn Report.adds_up(self, children: [Child], matches: [PlayedMatch]) -> B
       }
     }
   }
+}
+
+// A match that was called off comes before one that was played at its kickoff instead.
+fn place_in_season(fixture: Fixture) -> ((Int, Int), Int) {
+  (start_of(fixture), fixture.ended_at?.minute else minutes_in_day)
 }
 
 fn start_of(fixture: Fixture) -> (Int, Int) {

@@ -76,3 +76,10 @@ test "matches may follow each other, but not overlap" {
     played_by("Cy", "Di", 6, each("10:00", "10:39")),
   ])) fails BadMatch { problem: :before_last_match_ended, .. }
 }
+
+test "a match may take the kickoff of one that was called off, whichever is listed first" {
+  called_off = played_by("Ana", "Ben", 6, more: `, "ended_at": "10:00"`)
+  friendly = played_by("Cy", "Di", 6)
+  expect check(four_children([friendly, called_off]))
+    == check(four_children([called_off, friendly]))
+}
