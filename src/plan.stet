@@ -187,7 +187,6 @@ pub fn Plan.changes(self) -> List<Change> {
 
   var changes = List<Change>(), previous = empty_field
   for at, frame in @frames {
-    invariant previous == if at == 0 { empty_field } else { @frames[at - 1].lineup }
     invariant if at > 0 {
       changes.size > 0 and changes[0].describes(@ticks, @frames, 0)
     }
@@ -196,23 +195,15 @@ pub fn Plan.changes(self) -> List<Change> {
       at > 0 and change.substitution.at.minute <= @frames[at - 1].minute
     }
 
-    invariant is_in_order(changes)
-    invariant every change in changes {
-      any earlier in 0..at { change.describes(@ticks, @frames, earlier) }
-    }
-
-    invariant leads_to([], none, substitutions(changes), previous)
     invariant every earlier in @frames[..at] {
       leads_to([], none, made_by(changes, earlier.minute), earlier.lineup)
     }
 
     substitution = Substitution.between(previous, frame.lineup, Time { minute: frame.minute })
     prove every earlier in @frames[..at] { earlier.minute < frame.minute }
-    spec so_far = changes
     proof difference_leads_on(substitutions(changes), previous, substitution, frame.lineup)
     if at == 0 or not substitution.is_empty() {
       changes.push(Change { substitution, lineup: frame.lineup, is_at_break: @ticks[at].is_break })
-      proof later_change(so_far, changes[changes.size - 1], changes)
     }
 
     proof all_are_made(changes, frame.minute)

@@ -101,7 +101,6 @@ fn Report.add_played(edit self, season: Season, played: PlayedMatch) fails Probl
 
   @add(season, fixture, play, frames)
   spec added = @matches[@matches.size - 1]
-  prove @matches == old @matches + [added]
   prove every child in season.children {
     if child.is_on_team(fixture.date) { added.total(child.name) == played.played_by(child.name) }
   } by {

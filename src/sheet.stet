@@ -106,7 +106,6 @@ pub fn TeamSheet.replay(self, fixture: Fixture, play: Timeline, team_size: Int) 
     invariant made <= in_order.size and leads_to(@starters, @keeper, in_order[..made], lineup)
     invariant made == 0
       or (done > 0 and in_order[made - 1].at.minute <= play.ticks[done - 1].minute)
-    invariant every frame in frames { @gives(frame) }
 
     while in_order.get(made) is some(next) and next.at.minute <= tick.minute {
       invariant made <= in_order.size and leads_to(@starters, @keeper, in_order[..made], lineup)

@@ -38,27 +38,19 @@ pub fn of(fixture: Fixture) -> Timeline fails Problem {
   }
 
   var timeline = Timeline { ticks: [], end: fixture.kickoff() }
-  proof no_play_between(fixture, 0, 0, timeline.end.minute)
   for done, period in fixture.periods {
     invariant timeline.minutes() == played_between(fixture, 0, timeline.end.minute)
+
+    // This is why there is no play from that end until the next period starts.
     invariant every earlier in fixture.periods[..done] {
       is_over(fixture, earlier, timeline.end.minute)
     }
 
     if fixture.ended_at is some(end)
         and end.minute <= max(timeline.end.minute, period.start.minute) {
-      proof no_play_between(
-        fixture,
-        done,
-        timeline.end.minute,
-        max(timeline.end.minute, period.start.minute),
-      )
-      proof no_play_between(
-        fixture,
-        fixture.periods.size,
-        max(timeline.end.minute, period.start.minute),
-        minutes_in_day,
-      )
+      spec due = max(timeline.end.minute, period.start.minute)
+      proof no_play_between(fixture, done, timeline.end.minute, due)
+      proof no_play_between(fixture, fixture.periods.size, due, minutes_in_day)
       timeline.end.minute = max(timeline.end.minute, end.minute)
       break
     }
@@ -158,9 +150,7 @@ fn Timeline.add_period(edit self, fixture: Fixture, period: Period) fails Proble
     if period.breaks.any(offset => offset == match_clock) { is_break = true }
     is_stopped = fixture.is_stopped(now)
     prove is_during(fixture, period, now)
-    prove is_in_play(fixture, now) == not is_stopped
     if not is_stopped {
-      prove is_break == is_break_at(fixture, now)
       spec last_played = match_clock
       @ticks.push(Tick { minute: now, is_break })
       is_break = false

@@ -13,14 +13,6 @@ proof fn difference_leads_on(
   claim if next.is_empty() { leads_to([], none, made, after) }
 }
 
-proof fn later_change(before: [Change], change: Change, after: [Change]) {
-  require after == before + [change]
-  claim substitutions(after) == substitutions(before) + [change.substitution]
-  claim every minute in 0..change.substitution.at.minute {
-    made_by(after, minute) == made_by(before, minute)
-  }
-}
-
 proof fn all_are_made(changes: [Change], minute: Int) {
   require every change in changes { change.substitution.at.minute <= minute }
   claim made_by(changes, minute) == substitutions(changes)
@@ -51,8 +43,6 @@ proof fn sheet_gives(written: TeamSheet, changes: [Change], frame: Frame) {
 
   rest = written.substitutions
   stable_sorts_agree(rest, written.in_time_order(), rest, (a, b) => a.at.minute < b.at.minute)
-  prove substitutions(changes) == [changes[0].substitution] + rest
-  prove made_by(changes, frame.minute) == [changes[0].substitution] + written.made_by(frame.minute)
   first_change_as_starters(
     changes[0].substitution,
     changes[0].lineup,

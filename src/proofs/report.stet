@@ -27,14 +27,4 @@ proof fn one_line_each(
   prove every i in 0..squad.size {
     every j in 0..i { squad[i].name != squad[j].name }
   }
-
-  prove squad.has(child)
-  if squad.find(child) is some(at) { only_line(added.lines, at, child.name) }
-}
-
-proof fn only_line(lines: [Line], at: Int, child: Text) {
-  require 0 <= at < lines.size
-  require every other, line in lines { (line.child == child) == (other == at) }
-  claim lines.sum(line => if line.child == child { line.tally.played } else { 0 })
-    == lines[at].tally.played
 }

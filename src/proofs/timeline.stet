@@ -22,10 +22,7 @@ proof fn no_play_between(fixture: Fixture, done: Int, from: Int, until: Int) {
   claim played_between(fixture, 0, until) == played_between(fixture, 0, from)
   decreases until - from
 
-  if from < until {
-    no_play_between(fixture, done, from, until - 1)
-    prove not is_in_play(fixture, until - 1)
-  }
+  if from < until { no_play_between(fixture, done, from, until - 1) }
 }
 
 // No earlier period is still running once this one has started.
