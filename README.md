@@ -79,27 +79,47 @@ A `Season` can also be built directly. `season.read` fails with a `json.Error`, 
 
 ## What's proved, and what's tested
 
-Proved of every plan that is returned:
-- Each minute of play has a lineup. It has no more than the team's size, nobody twice, and exactly one
-  goalkeeper unless it's empty. It's short only if everyone in the squad who is available and has
-  minutes left that day is on the field.
-- Nobody is picked during a stoppage, or while they're unavailable.
-- Nobody is picked beyond their own or the league's daily limit, given the minutes found in the day's
-  earlier matches.
+Each proof starts from a `Season` that has been read, and covers the calls that return. That the library
+never panics is only tested.
 
-Proved of the parts, whose joining together is only tested:
-- No minute of play is in a stoppage, or after a match was cut short. A team sheet is replayed over
-  exactly the minutes of play, and a child's minutes played and available are counted from those in
-  which they were available.
-- What's owed, credited, short and behind follows the policy exactly, with no rounding. Being available
-  for less time never adds to a shortfall for the same minutes played, and missing a match leaves a
-  child exactly as far behind as they were.
-- Between breaks, a draft never takes off a child who could play on.
+Proved of every plan:
+- Each minute of play has a lineup, and no other minute does, so nobody is picked during a stoppage.
+- A lineup has no more than the team's size, nobody twice, and exactly one goalkeeper unless it's empty.
+  It's short only if everyone on the team who is there and has minutes left that day is on the field.
+- Nobody is picked who isn't on the team that day, has yet to arrive, is injured or is absent.
+- Nobody is picked beyond their own or the league's daily limit, counting the minutes that the team
+  sheets of that day's other matches give them.
+- Between the permitted breaks, a child who could play on is never taken off, or out of goal.
+- Making the plan's changes at their times, or following its team sheet, gives exactly those lineups.
+  Each change names just who comes off, who comes on and any new keeper, and says rightly whether it's
+  at a break.
+- A plan is refused only if the checks on the season or the fixture find a mistake.
 
-Only tested, by examples, and for most of these against a slow model on random seasons:
-- Reading the file, finding the minutes of play and the breaks, who is in the squad and available,
-  replaying substitutions, and adding up a day's earlier minutes.
-- Turning a plan's lineups into substitutions, and printing.
-- That a plan favors those who are furthest behind. It comes from a search, which isn't sure to find
-  the fairest plan, though it matches an exhaustive one on 500 small matches. The search stops early
-  on a huge match, and what's proved still holds then.
+Proved of every report:
+- A child's minutes for a day on the team are those minutes of play, in all of that day's matches, in
+  which they were there and the team sheet had them on.
+
+Proved of the parts. That the rest of a report is put together from them is only tested:
+- The minutes of play and the breaks are exactly those that the periods, the stoppages and an early end
+  give, each once and in order.
+- Replaying a team sheet gives each minute of play the players and the keeper that the sheet says.
+- A match has a line for each child on the team that day. It has their minutes available, played and in
+  goal, none of which count time away. What's owed, credited, short and over a limit follows from those
+  by the policy, with no rounding.
+- Being available for less time never adds to a shortfall for the same minutes played. One match changes
+  how far behind a child is as the policy says, and missing it changes nothing.
+
+Only tested, against a slow model on random seasons, with sheets that were planned and kept by hand:
+- Putting matches in order, and carrying totals and shortfalls from one to the next.
+- That a team sheet is refused just when it can't be true, and that a plan's own sheet is accepted.
+
+Only tested, by examples:
+- Reading the file, printing and writing JSON, and refusing overlaps, play past midnight and unknown names.
+
+That a plan favors those who are furthest behind is only tested too. It comes from a search, which isn't
+sure to find the fairest plan, and stops early on a huge match. What's proved still holds then.
+- On 500 small matches, with late, injured and absent children, the plan is as good as the best of all
+  that change only at breaks. The test measures by the aims in NOTES.md, with its own code.
+- Where a change between breaks can't be avoided, no test knows the best plan. Random tests check that
+  of two children who are otherwise alike, one who was further behind and still hasn't caught up is
+  never credited with less.
