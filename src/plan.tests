@@ -94,6 +94,11 @@ test "the next match has to come after those that were played, and name only the
   }
 }
 
+test "the next match may be before one that was called off" {
+  called_off = played_by("Ana", "Ben", each(6, 13), "14:00", `, "ended_at": "09:00"`)
+  expect plan_after([called_off], match_on(6, "10:00")).played() == [20, 20, 20, 20]
+}
+
 test "a team that follows its plans all season is never short, and shares time and goal evenly" {
   set_time_limit(120s)
   policy = Policy { team_size: 7, guarantee_percent: 50, goal_credit_percent: 50, goal_limit: 25 }

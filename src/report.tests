@@ -83,3 +83,9 @@ test "a match may take the kickoff of one that was called off, whichever is list
   expect check(four_children([friendly, called_off]))
     == check(four_children([called_off, friendly]))
 }
+
+test "a match may be played across the kickoff of one that was called off" {
+  called_off = played_by("Ana", "Ben", 6, "10:20", `, "ended_at": "09:00"`)
+  report = check(four_children([called_off, played_by("Cy", "Di", 6)]))
+  expect report.behind() == [20, 20, 0, 0]
+}
