@@ -1,4 +1,9 @@
+import random
+import ./fixture { Period }
 import ./helpers { at, four_children, played_by }
+import ./model
+import ./plan
+import ./sheet { TeamSheet }
 
 fn Report.behind(self) -> List<Minutes> { @standings.values().map(standing => standing.behind) }
 
@@ -88,4 +93,42 @@ test "a match may be played across the kickoff of one that was called off" {
   called_off = played_by("Ana", "Ben", 6, "10:20", `, "ended_at": "09:00"`)
   report = check(four_children([called_off, played_by("Cy", "Di", 6)]))
   expect report.behind() == [20, 20, 0, 0]
+}
+
+// Some are called off, at their kickoff or earlier, and others are cut short.
+fn crowded_fixture(edit rng: random.Rng) -> Fixture {
+  kickoff = 600 + rng.below(8) * 10
+  ended_at = Time { minute: kickoff + rng.between(-1, 4) * 10 }
+  Fixture {
+    date: time.Date { year: 2027, month: 3, day: rng.between(6, 7) },
+    periods: [Period { start: Time { minute: kickoff }, minutes: rng.below(4) * 10 }],
+    ended_at: if rng.chance(0.8) { ended_at } else { none },
+  }
+}
+
+fn minutes_taken(fixture: Fixture) -> List<(Int, Int)> {
+  model.minutes_of_play(fixture).map(((minute, _)) => (Int(fixture.date.day), minute))
+}
+
+test "matches are refused just when two share a minute, and the next must follow all" (seed: u32) {
+  var rng = random.new(seed), team = four_children([]), taken = List<(Int, Int)>()
+  for _ in 0..5 {
+    fixture = crowded_fixture(edit rng)
+    minutes = minutes_taken(fixture)
+    if minutes.all(minute => taken.all(earlier => earlier < minute)) {
+      expect plan.for_match(team, fixture).outcome().minutes == minutes.size
+    } else {
+      expect plan.for_match(team, fixture) fails BadMatch { problem: :before_last_match_ended, .. }
+    }
+
+    played = PlayedMatch.new(fixture, TeamSheet { starters: [] })
+    team.matches.insert(rng.between(0, team.matches.size), played)
+    if minutes.any(minute => taken.has(minute)) {
+      expect check(team) fails BadMatch { problem: :before_last_match_ended, .. }
+      return
+    }
+
+    taken += minutes
+    expect check(team).matches.sum(each_match => each_match.minutes) == taken.size
+  }
 }
