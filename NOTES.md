@@ -40,6 +40,6 @@ The spec is a short brief. These are the readings that the league should confirm
   many players, or nobody in goal, is refused.
 - A break that falls in a stoppage is taken when play resumes.
 - A match has to end by midnight. Matches can't overlap, and the next one has to follow all the rest.
-  One that was called off takes up no time, so another may have its kickoff.
+  One that was called off takes up no time, so neither rule counts it.
 - Names have to match exactly. An unknown name or field is refused.
 - The same season always gets the same plan.

@@ -32,8 +32,8 @@ pub data Change { substitution: Substitution, lineup: Lineup, is_at_break: Bool 
 pub fn for_match(season: Season, fixture: Fixture) -> Plan fails BadMatch {
   // It refuses only a mistake in the records, and never because a plan is hard to make.
   claim if report.check(season) returns so_far
-      and so_far.check_can_follow(season, fixture) succeeds
-      and timeline.of(fixture) succeeds {
+      and timeline.of(fixture) returns minutes
+      and so_far.check_can_follow(season, fixture, minutes) succeeds {
     succeeds
   }
 
@@ -104,10 +104,8 @@ pub fn for_match(season: Season, fixture: Fixture) -> Plan fails BadMatch {
   }
 
   before = report.check(season)
-  play = {
-    before.check_can_follow(season, fixture)
-    timeline.of(fixture)
-  } catch problem {
+  play = timeline.of(fixture) catch problem { fail report.blame(fixture, problem) }
+  before.check_can_follow(season, fixture, play) catch problem {
     fail report.blame(fixture, problem)
   }
 

@@ -89,9 +89,9 @@ fn Report.add_played(edit self, season: Season, played: PlayedMatch) fails Probl
 
   fixture = played.fixture.value
   sheet = played.sheet.value
-  @check_can_follow(season, fixture)
-  check_names(sheet.names(), season.squad(fixture.date))
   play = timeline.of(fixture)
+  @check_can_follow(season, fixture, play)
+  check_names(sheet.names(), season.squad(fixture.date))
   frames = sheet.replay(fixture, play, season.policy.team_size)
   prove every child in season.children {
     tally.played_in(frames, fixture, child.name) == played.played_by(child.name)
@@ -108,9 +108,12 @@ fn Report.add_played(edit self, season: Season, played: PlayedMatch) fails Probl
   }
 }
 
-// Fails unless the fixture comes after every match so far, and names only the season's children.
-pub fn Report.check_can_follow(self, season: Season, fixture: Fixture) fails Problem {
-  if @matches.last() is some(last)
+// Fails unless the fixture comes after every match so far, and names only the season's children. A
+// match that was called off ends at its kickoff, so it is never in another's way.
+pub fn Report.check_can_follow(self, season: Season, fixture: Fixture, play: Timeline)
+    fails Problem {
+  if play.end != fixture.kickoff()
+      and @matches.last_where(earlier => earlier.end != earlier.kickoff) is some(last)
       and start_of(fixture) < (last.date.day_number(), last.end.minute) {
     fail :before_last_match_ended
   }
