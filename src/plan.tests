@@ -71,6 +71,24 @@ test "keeping the team full comes before changing only at breaks" {
   expect for_match(team, team.next else panic("it was given")).played() == [10, 5, 40, 0]
 }
 
+// Di has to be on until she leaves, and then Ana and Ben have just enough to finish the match.
+test "a child who leaves early plays until then, if the team would otherwise end up short" {
+  next = match_on(6, "10:00", `, "absences": [{"child": "Di", "from": "10:25"}]`)
+  var team = four_children([], more: ", \"next\": {next}")
+  team.children[0].daily_limit = 5
+  team.children[1].daily_limit = 10
+  expect for_match(team, team.next else panic("it was given")).played() == [5, 10, 40, 25]
+}
+
+test "the team is kept full when the daily limits leave just enough minutes" {
+  next = match_on(6, "10:00", `, "absences": [{"child": "Di"}]`)
+  var team = four_children([], more: ", \"next\": {next}")
+  team.children[0].daily_limit = 14
+  team.children[1].daily_limit = 36
+  team.children[2].daily_limit = 30
+  expect for_match(team, team.next else panic("it was given")).played() == [14, 36, 30, 0]
+}
+
 test "a child who has left the team isn't picked" {
   var team = four_children([], more: ", \"next\": {match_on(6, "10:00")}")
   team.children[0].left = time.Date { year: 2027, month: 3, day: 5 }
