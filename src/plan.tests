@@ -63,6 +63,16 @@ test "a child who will reach their daily limit still takes a turn in goal before
   expect lines.map(line => line.tally.in_goal) == [20, 20, 0, 0]
 }
 
+test "a child who leaves early takes a turn in goal first, if that keeps to the goal limit" {
+  next = fixture_from(
+    `"periods": [{"start": "10:00", "minutes": 40, "breaks": [25]}],`
+      + `"absences": [{"child": "Ben", "from": "10:10"}]`
+  )
+  var team = four_children([], `, "goal_limit": 15`)
+  team.policy.team_size = 4
+  expect for_match(team, next).outcome().lines.all(line => line.over_goal_limit == 0)
+}
+
 // Starting Ana would need no change between breaks, but would waste Ben's five minutes.
 test "keeping the team full comes before changing only at breaks" {
   away = `, "absences": [{"child": "Ben", "from": "10:05"}, {"child": "Di"}]`
