@@ -1,29 +1,40 @@
-// Compares plans for small matches with every plan that a coach could make at the breaks. The aims
+// Compares plans for small matches with every plan that a coach could make by the rules. The aims
 // are written from NOTES.md, and nothing here calls the planner's own cost or its search.
+import arrays
 import random
 import time
 import ./clock { Length, Time }
 import ./fixture { Arrival, Fixture, Period, TimeAway }
 import ./guarantee { Policy }
-import ./model { daily_limits, is_there, minutes_of_play, read_sheet, sheet_by_hand }
+import ./model { daily_limits, is_there, minutes_of_play, sheet_by_hand }
 import ./plan
 import ./report { Standing }
 import ./samples { random_fixture }
 import ./season { Child, PlayedMatch, Season }
 
-// A child before the match, and their minutes in it so far.
+// A child before the match.
 data Player {
   name: Text,
   standing: Standing,
   allowance: Int,
-  available: Int,
-  played: Int = 0,
-  in_goal: Int = 0,
+  is_there: List<Bool>,  // For each minute of play.
+}
+
+// How far a coach has got through a match. Children are known by their positions.
+data Progress {
+  minutes: Int = 0,
+  played: [Int; 4] = [0; 4],
+  in_goal: [Int; 4] = [0; 4],
+  is_on: [Bool; 4] = [false; 4],
+  keeper: Int? = none,
+  empty_places: Int = 0,
+  changes_between_breaks: Int = 0,
 }
 
 // How far a plan misses each aim, from the most important.
 data Misses {
-  empty_places: Int = 0,
+  empty_places: Int,
+  changes_between_breaks: Int,
   too_long_in_goal: Int = 0,
   left_out: Int = 0,
   shortfall: Int = 0,
@@ -33,13 +44,16 @@ data Misses {
 
 Misses is Ordered
 
-fn misses_of(policy: Policy, minutes: Int, players: [Player]) -> Misses {
-  var misses = Misses { empty_places: policy.team_size * minutes }
-  for player in players {
-    Player { standing, allowance, available, played, in_goal, .. } = player
+fn SmallMatch.misses(self, end: Progress) -> Misses {
+  policy = @team.policy
+  Progress { minutes, empty_places, changes_between_breaks, .. } = end
+  var misses = Misses { empty_places, changes_between_breaks }
+  for child, player in @players {
+    Player { standing, allowance, .. } = player
+    available = player.is_there.count(is_present => is_present)
+    (played, in_goal) = (end.played[child], end.in_goal[child])
     owed = min(available * policy.guarantee_percent, allowance * 100)
     credited = (played - in_goal) * 100 + in_goal * policy.goal_credit_percent
-    misses.empty_places -= played
     misses.too_long_in_goal += max(in_goal - (policy.goal_limit else minutes), 0).pow(2)
     if owed > 0 and played == 0 { misses.left_out += 1 }
     misses.shortfall += max(owed - credited, 0)
@@ -52,25 +66,40 @@ fn misses_of(policy: Policy, minutes: Int, players: [Player]) -> Misses {
   misses
 }
 
-// A spell is the minutes between two breaks.
-data SmallMatch { team: Season, fixture: Fixture, spells: List<List<Int>>, players: List<Player> }
+// `is_break` is for each minute of play.
+data SmallMatch { team: Season, fixture: Fixture, is_break: List<Bool>, players: List<Player> }
 
 // Three or four children, after a morning match that was kept by hand.
 fn small_match(seed: u32) -> SmallMatch {
   var rng = random.new(seed), team = small_team(edit rng)
   morning = random_fixture(edit rng, team, 0)
   team.matches.push(PlayedMatch.new(morning, sheet_by_hand(edit rng, team, morning)))
-  fixture = small_fixture(edit rng, team, morning.date)
+  SmallMatch.new(team, small_fixture(edit rng, team, morning.date))
+}
+
+// The daily limits add up to little more than the minutes that the team needs.
+fn tight_match(seed: u32) -> SmallMatch {
+  var rng = random.new(seed), team = small_team(edit rng)
+  fixture = small_fixture(edit rng, team, time.Date { year: 2027, month: 3, day: 6 })
+  share = fixture.periods[0].minutes * team.policy.team_size / team.children.size
+  for edit child in team.children { child.daily_limit = rng.between(share / 2, share * 2) }
+  SmallMatch.new(team, fixture)
+}
+
+// The team's earlier matches are all on the fixture's day.
+fn SmallMatch.new(take team: Season, take fixture: Fixture) -> SmallMatch {
   minutes = minutes_of_play(fixture)
-  spells =
-    minutes.chunks_by(((_, breaks)) => breaks).map(spell => spell.map(((minute, _)) => minute))
+  is_break = List.filled_by(minutes.size, at => at == 0 or minutes[at].1 != minutes[at - 1].1)
   players = report.check(team).standings.map((name, standing) => {
-    allowance = max(daily_limits(team)[name] - standing.played, 0)
-    available = minutes.count(((minute, _)) => is_there(fixture, name, minute))
-    Player { name, standing, allowance, available }
+    Player {
+      name,
+      standing,
+      allowance: max(daily_limits(team)[name] - standing.played, 0),
+      is_there: minutes.map(((minute, _)) => is_there(fixture, name, minute)),
+    }
   })
 
-  SmallMatch { team, fixture, spells, players }
+  SmallMatch { team, fixture, is_break, players }
 }
 
 fn small_team(edit rng: random.Rng) -> Season {
@@ -119,75 +148,85 @@ fn small_fixture(edit rng: random.Rng, team: Season, date: time.Date) -> Fixture
   fixture
 }
 
-fn SmallMatch.misses(self, players: [Player]) -> Misses {
-  misses_of(@team.policy, @spells.sum(spell => spell.size), players)
-}
-
-// Whether those children can be the team for the whole spell, by the rules of a plan.
-fn SmallMatch.can_field(self, picked: [Int], spell: [Int], players: [Player]) -> Bool {
-  for elapsed, minute in spell {
-    for child, player in players {
-      played = player.played + if picked.has(child) { elapsed } else { 0 }
-      can_play = played < player.allowance and is_there(@fixture, player.name, minute)
-      if picked.has(child) and not can_play { return false }
-      if can_play and not picked.has(child) and picked.size < @team.policy.team_size {
-        return false
-      }
-    }
+// Tries every team and keeper that the rules allow in the next minute, and goes on from each.
+fn SmallMatch.find_best(self, now: Progress, edit best: Misses) {
+  if (now.empty_places, now.changes_between_breaks)
+      > (best.empty_places, best.changes_between_breaks) {
+    return
   }
 
-  picked.size <= @team.policy.team_size
-}
-
-// Tries every team and keeper for each of those spells. Returns none if every plan needs a change
-// between breaks.
-fn SmallMatch.least_misses(self, spells: [List<Int>], players: [Player]) -> Misses? {
-  spell = spells.first() else return @misses(players)
-  var found = List<Misses?>()
-  for choice in 0..(1 << players.size) {
-    picked =
-      List.filled_by(players.size, child => Int(child)).filter(child => (choice >> child) % 2 == 1)
-    if not @can_field(picked, spell, players) { continue }
-    if picked.is_empty() { found.push(@least_misses(spells[1..], players)) }
-    for keeper in picked {
-      var after = copy players
-      for child in picked { after[child].played += spell.size }
-      after[keeper].in_goal += spell.size
-      found.push(@least_misses(spells[1..], after))
-    }
+  if now.minutes == @is_break.size {
+    best = min(best, @misses(now))
+    return
   }
 
-  found.filter_map(misses => misses).min()
+  // Between breaks, those who can play on do, and so does the keeper.
+  var is_ready = [false; 4], must_stay = [false; 4]
+  for child, player in @players {
+    is_ready[child] = player.is_there[now.minutes] and now.played[child] < player.allowance
+    must_stay[child] = is_ready[child] and now.is_on[child] and not @is_break[now.minutes]
+  }
+
+  size = min(is_ready.count(ready => ready), @team.policy.team_size)
+  for is_on in all_teams {
+    if is_on.count(on => on) != size { continue }
+    if not is_within(must_stay, is_on) or not is_within(is_on, is_ready) { continue }
+    if size == 0 { @find_best(@after_minute(now, is_on, none), edit best) }
+    for keeper in 0..4 {
+      if now.keeper is some(before) and must_stay[before] and keeper != before { continue }
+      if is_on[keeper] { @find_best(@after_minute(now, is_on, keeper), edit best) }
+    }
+  }
 }
 
-// Returns none if the library's plan has a change between breaks.
-fn SmallMatch.planned_misses(self) -> Misses? {
-  sheet = plan.for_match(@team, @fixture).sheet()
-  breaks = @spells.map(spell => spell[0])
-  if sheet.substitutions.any(made => not breaks.has(made.at.minute)) { return none }
-  tallies = read_sheet(@team, @fixture, sheet) else panic("a plan's sheet can be followed")
-  @misses(@players.map(player => {
-    minutes = tallies[player.name]
-    Player { ..player, played: minutes.played, in_goal: minutes.in_goal }
-  }))
+const all_teams: List<[Bool; 4]> =
+  List.filled_by(16, choice => arrays.map([1, 2, 4, 8], bit => choice / bit % 2 == 1))
+
+fn is_within(part: [Bool; 4], whole: [Bool; 4]) -> Bool {
+  [0, 1, 2, 3].all(child => whole[child] or not part[child])
 }
 
-// The search isn't sure to find the best, so these are a fixed sample, and not generated. None of
-// them is the rare match in which a change between breaks keeps the team fuller (see plan.tests).
-test "a plan meets the aims as well as any can, for 500 small matches" {
+fn SmallMatch.after_minute(self, now: Progress, is_on: [Bool; 4], keeper: Int?) -> Progress {
+  var after = Progress { ..now, minutes: now.minutes + 1, is_on, keeper }
+  after.empty_places += @team.policy.team_size - is_on.count(on => on)
+  if is_on != now.is_on and not @is_break[now.minutes] { after.changes_between_breaks += 1 }
+  for child, on in is_on {
+    if on { after.played[child] += 1 }
+  }
+
+  if keeper is some(child) { after.in_goal[child] += 1 }
+  after
+}
+
+fn SmallMatch.planned_misses(self) -> Misses {
+  var now = Progress {}
+  for frame in plan.for_match(@team, @fixture).frames {
+    var is_on = [false; 4]
+    for child, player in @players { is_on[child] = frame.lineup.players.has(player.name) }
+    keeper = @players.find_where(player => player.name == frame.lineup.keeper)
+    now = @after_minute(now, is_on, keeper)
+  }
+
+  @misses(now)
+}
+
+fn expect_best_plan(small: SmallMatch) {
+  var best = Misses { empty_places: Int.max_value(), changes_between_breaks: 0 }
+  small.find_best(Progress {}, edit best)
+  expect small.planned_misses() == best
+}
+
+// The search isn't sure to find the best, so these are fixed samples, and not generated.
+test "a plan meets the aims as well as any can, for 1,000 small matches" {
   set_time_limit(120s)
-  var seed: u32 = 0, compared = 0
-  while compared < 500 {
-    small = small_match(seed)
-    seed += 1
-    best = small.least_misses(small.spells, small.players) else continue
-    expect small.planned_misses() == best
-    compared += 1
-  }
+  for seed in 0..1000 { expect_best_plan(small_match(u32(seed))) }
+}
+
+test "that holds for 500 in which daily limits run out" {
+  set_time_limit(120s)
+  for seed in 0..500 { expect_best_plan(tight_match(u32(seed))) }
 }
 
 test "that holds when a child's daily limit runs out at a break, and leaves the team short" {
-  small = small_match(each(785, 2211, 5137, 8769, 8837, 9090))
-  best = small.least_misses(small.spells, small.players)
-  expect best is not none and small.planned_misses() == best
+  expect_best_plan(small_match(each(785, 2211, 5137, 8769, 8837, 9090)))
 }
