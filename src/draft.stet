@@ -1,22 +1,21 @@
-// Turns the lineups that are wanted at the breaks into a lineup for every minute. The rules of a
-// plan are kept here, whatever is wanted, so the search that chooses those lineups needs no proof.
+// Turns the lineups that are wanted into those of a plan. The rules of a plan are kept here,
+// whatever is wanted, so the search that chooses those lineups needs no proof.
 import ./clock { Length }
 import ./fixture { Fixture }
 import ./guarantee { TeamSize }
 import ./lineup { Frame, Lineup, empty_field }
 import ./timeline { Tick }
 
-// The children who may be picked, and the most minutes that each may play. When a gap has to be
-// filled, the earlier ones are asked first.
+// The children who may be picked, and the most minutes that each may play.
 pub type Allowances = Map<Text, Length>
 
-// `wanted` has a lineup for each break, by its minute.
+// `wanted` has a lineup for each tick.
 pub fn frames(
   fixture: Fixture,
   ticks: [Tick],
   team_size: TeamSize,
   allowances: Allowances,
-  wanted: Map<Int, Lineup>,
+  wanted: [Lineup],
 ) -> List<Frame> {
   claim result.map(frame => frame.minute) == ticks.map(tick => tick.minute)
   claim every child, allowance in allowances { played(result, child) <= allowance }
@@ -36,11 +35,8 @@ pub fn frames(
 
     ready =
       left.keys().filter(child => left[child] > 0 and fixture.is_available(child, tick.minute))
-    if tick.is_break {
-      lineup = wanted.get(tick.minute) else panic("each break has a lineup")
-    }
-
-    lineup = nearest_lineup(lineup, ready, team_size)
+    if tick.is_break { lineup = empty_field }
+    lineup = nearest_lineup(lineup, wanted[now], ready, team_size)
     prove every child: Text {
       ready.has(child) == can_play(fixture, tick, allowances, drafted, child)
     }
@@ -113,20 +109,27 @@ pub spec fn is_legal(lineup: Lineup, team_size: Int) -> Bool {
     and lineup.has_one_keeper()
 }
 
-// Keeps as much of the wanted lineup as is ready to play, and fills it up from the others who are.
-fn nearest_lineup(wanted: Lineup, ready: [Text], team_size: TeamSize) -> Lineup {
+// Keeps those on the field who are ready to play. Any other places go to those who are wanted, and
+// then to anyone who is ready.
+fn nearest_lineup(on_field: Lineup, wanted: Lineup, ready: [Text], team_size: TeamSize) -> Lineup {
   claim is_legal(result, team_size)
   claim every child in result.players { ready.has(child) }
   claim result.players.size == team_size or every child in ready { result.players.has(child) }
-  claim if wanted.players.size <= team_size {
-    every child in wanted.players {
+  claim if on_field.players.size <= team_size {
+    every child in on_field.players {
       if ready.has(child) { result.players.has(child) }
     }
   }
 
-  claim if wanted.keeper is some(keeper) and result.players.has(keeper) { result.keeper == keeper }
+  claim if on_field.keeper is some(keeper) and result.players.has(keeper) {
+    result.keeper == keeper
+  }
 
   var players = List<Text>()
+  for child in on_field.players {
+    if players.size < team_size and ready.has(child) { players.push_unique(child) }
+  }
+
   for child in wanted.players {
     if players.size < team_size and ready.has(child) { players.push_unique(child) }
   }
@@ -135,7 +138,10 @@ fn nearest_lineup(wanted: Lineup, ready: [Text], team_size: TeamSize) -> Lineup 
     if players.size < team_size { players.push_unique(child) }
   }
 
-  // If the keeper can't play, whoever came on last takes over.
-  keeper = if wanted.keeper is some(child) and players.has(child) { child } else { players.last() }
+  keeper = keeper_among(players, on_field) else keeper_among(players, wanted) else players.last()
   Lineup { players, keeper }
+}
+
+fn keeper_among(players: [Text], lineup: Lineup) -> Text? {
+  if lineup.keeper is some(child) and players.has(child) { child } else { none }
 }

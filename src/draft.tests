@@ -2,12 +2,11 @@ import ./clock { Time }
 import ./helpers { at, two_halves }
 import ./timeline
 
-// Drafts a team of two in which Ana, in goal, and Ben are wanted at every break. Returns each new
+// Drafts a team of two in which Ana, in goal, and Ben are wanted throughout. Returns each new
 // lineup and its time.
 fn changes(fixture: Fixture, allowances: [(Text, Length)]) -> List<Text> {
   ticks = timeline.of(fixture).ticks
-  wanted =
-    Map.of(ticks, tick => (Int(tick.minute), Lineup { players: ["Ana", "Ben"], keeper: "Ana" }))
+  wanted = List.filled(ticks.size, Lineup { players: ["Ana", "Ben"], keeper: "Ana" })
   var drafted = frames(fixture, ticks, 2, Map.of_pairs(allowances), wanted)
   drafted.dedup_by(frame => frame.lineup)
   drafted.map(frame => {
@@ -24,6 +23,16 @@ test "the wanted lineup plays if it can" {
 test "a child comes off at their limit, and is replaced" {
   expect changes(two_halves(), [("Ana", 13), ("Ben", 40), ("Cy", 40)])
     == ["10:00 Ana Ben, goal Ana", "10:13 Ben Cy, goal Cy"]
+}
+
+test "between breaks, what is wanted only decides who fills an empty place or goal" {
+  fixture = two_halves(`"ended_at": "10:10"`)
+  later = Lineup { players: ["Di", "Cy"], keeper: "Di" }
+  wanted = [Lineup { players: ["Ana", "Ben"], keeper: "Ana" }] + List.filled(9, later)
+  allowances: Allowances = Map.of_pairs([("Ana", 5), ("Ben", 40), ("Cy", 40), ("Di", 40)])
+  drafted = frames(fixture, timeline.of(fixture).ticks, 2, allowances, wanted)
+  expect drafted[4].lineup == wanted[0]
+  expect drafted[5].lineup == Lineup { players: ["Ben", "Di"], keeper: "Di" }
 }
 
 test "a late child waits for a break, unless the team is short" {

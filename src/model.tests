@@ -320,7 +320,7 @@ test "that holds when the daily limit forces a change of keeper between breaks" 
   expect_behind_are_favored(949103713)
 }
 
-test "that holds when the keepers are chosen a second time" { expect_behind_are_favored(1503) }
+test "that holds when the rota's keepers have to be changed" { expect_behind_are_favored(1503) }
 
 // Gives the second child the first one's arrival, injuries and absences.
 fn copy_time_away(edit fixture: Fixture, from: Str, to: Str) {

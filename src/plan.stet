@@ -7,7 +7,7 @@ import ./draft { Allowances }
 import ./fixture { Fixture }
 import ./lineup { Frame, Lineup, empty_field }
 import ./problem { BadMatch }
-import ./proposal { Proposal }
+import ./proposal
 import ./report { MatchReport, Report }
 import ./season { Child, Season, played_on }
 import ./sheet { Substitution, TeamSheet, leads_to }
@@ -109,8 +109,8 @@ pub fn for_match(season: Season, fixture: Fixture) -> Plan fails BadMatch {
     fail report.blame(fixture, problem)
   }
 
-  Proposal { wanted, order } = proposal.make(season, before, fixture, play.ticks)
-  allowances = allowances_on(fixture.date, season, before, order)
+  wanted = proposal.make(season, before, fixture, play.ticks)
+  allowances = allowances_on(fixture.date, season, before)
   frames = draft.frames(fixture, play.ticks, season.policy.team_size, allowances, wanted)
   prove frames.size <= clock.minutes_in_day
   prove every at in 0..frames.size {
@@ -146,8 +146,7 @@ spec fn keeps_place(child: Text, before: Lineup, after: Lineup) -> Bool {
   stays_on and stays_in_goal
 }
 
-// The order only sorts the squad, so a wrong one couldn't drop a child or change a limit.
-fn allowances_on(date: time.Date, season: Season, before: Report, order: [Text]) -> Allowances {
+fn allowances_on(date: time.Date, season: Season, before: Report) -> Allowances {
   claim every child in season.squad(date) { result.has(child.name) }
   claim every name, _ in result {
     any child in season.children { child.name == name and child.is_on_team(date) }
@@ -159,8 +158,7 @@ fn allowances_on(date: time.Date, season: Season, before: Report, order: [Text])
     }
   }
 
-  squad = season.squad(date).sorted_by(child => order.find(child.name) else order.size)
-  Map.of(squad, child => (child.name, before.allowance(season.policy, child, date)))
+  Map.of(season.squad(date), child => (child.name, before.allowance(season.policy, child, date)))
 }
 
 // Each child's minutes in the planned match.

@@ -21,20 +21,15 @@ type Rota {
   total: Cost,
 }
 
-// An ordinary match takes a fraction of a second. This keeps a huge one from taking hours.
-pub const default_effort = 10_000_000
+// How many steps the search may take before it settles for the best rota that it has found. An
+// ordinary match takes a fraction of a second, and this keeps a huge one from taking hours.
+const default_effort = 10_000_000
 
-// Returns each child's role in each spell. `effort` is how many steps the search may take before it
-// settles for the best rota that it has found.
-pub fn choose(
-  policy: Policy,
-  entrants: [Entrant],
-  spells: [Spell],
-  effort: Size = default_effort,
-) -> List<List<Role>> {
+// Returns each child's role in each spell.
+pub fn choose(policy: Policy, entrants: [Entrant], spells: [Spell]) -> List<List<Role>> {
   var rota = Rota.all_on_bench(policy, entrants, spells)
   for spell in 0..spells.size { rota.fill(spell) }
-  search(rota, effort).roles
+  search(rota, default_effort).roles
 }
 
 fn Rota.all_on_bench(policy: Policy, entrants: [Entrant], spells: [Spell]) -> Rota {

@@ -1,0 +1,234 @@
+// Plans a match minute by minute, for when a rota leaves gaps. A rota only has whole spells, so it
+// can't tell who will cover for a child who comes off, or when a daily limit will run out.
+import random
+import ./cost { Cost, Duty, Entrant }
+import ./guarantee { Policy }
+import ./rota { Role }
+
+// Minutes of play in which nobody arrives or leaves. Only the first may follow a break.
+pub data Stretch { minutes: Size, is_break: Bool, is_there: List<Bool> }
+
+// Who is asked first to fill an empty place in one spell, and who to fill an empty goal. Each list
+// has every child once.
+data Queues { players: List<Int>, keepers: List<Int> }
+
+// Children and spells are known by their positions.
+type Cover {
+  policy: Policy,
+  entrants: List<Entrant>,
+  stretches: List<Stretch>,
+  queues: List<Queues>,
+}
+
+// These are compared in order, as a Cost's fields are.
+data Outcome { empty_places: Int = 0, changes_between_breaks: Int = 0, cost: Cost = Cost {} }
+
+Outcome is Ordered
+
+// Two children trade places in one of a spell's queues, or in both.
+data Swap { spell: Int, one: Int, other: Int, in_players: Bool = true, in_keepers: Bool = true }
+
+const restarts = 50
+const spells_per_restart = 2
+const tries_per_role = 40  // Each child has a role in each spell.
+
+// An ordinary match takes a fraction of a second. This keeps a huge one from taking hours.
+const effort = 500_000_000
+
+// Returns each child's role in each minute. `rota` has their roles in each spell.
+pub fn choose(
+  policy: Policy,
+  entrants: [Entrant],
+  stretches: [Stretch],
+  rota: [List<Role>],
+) -> List<List<Role>> {
+  var cover = Cover { policy, entrants, stretches, queues: rota.map(Queues.of) }
+  outcome = cover.outcome()
+  if entrants.size > 0 and (outcome.empty_places > 0 or outcome.changes_between_breaks > 0) {
+    cover = search(cover)
+  }
+
+  var by_minute = List<List<Role>>()
+  _ = cover.play((roles, minutes) => by_minute.grow_by(minutes, copy roles))
+  by_minute
+}
+
+fn Queues.of(roles: [Role]) -> Queues {
+  children = List.filled_by(roles.size, child => Int(child))
+  Queues {
+    players: children.sorted_by(child => roles[child] == :bench),
+    keepers: children.sorted_by(child => roles[child] != :goal),
+  }
+}
+
+fn Cover.outcome(self) -> Outcome {
+  @play((_, _) => {})
+}
+
+// Plays the match by its queues. `hold` is told each set of roles, and how many minutes it lasts.
+fn Cover.play(self, hold: fn([Role], Size)) -> Outcome {
+  var roles = List.filled(@entrants.size, Role.bench), duties = List.filled(@entrants.size, Duty {})
+  var outcome = Outcome {}, spell = -1
+  for stretch in @stretches {
+    if stretch.is_break {
+      spell += 1
+      for edit role in roles { role = :bench }
+    }
+
+    var elapsed = 0
+    while elapsed < stretch.minutes {
+      is_changed = @fill_places(edit roles, @queues[spell], child => {
+        stretch.is_there[child] and duties[child].minutes < @entrants[child].allowance
+      })
+
+      if is_changed and (elapsed > 0 or not stretch.is_break) {
+        outcome.changes_between_breaks += 1
+      }
+
+      var minutes = stretch.minutes - elapsed, empty = min(@policy.team_size, roles.size)
+      for child, role in roles {
+        if role == :bench { continue }
+        minutes = min(minutes, @entrants[child].allowance - duties[child].minutes)
+        empty -= 1
+      }
+
+      for child, role in roles {
+        if role != :bench { duties[child].minutes += minutes }
+        if role == :goal { duties[child].in_goal += minutes }
+      }
+
+      outcome.empty_places += empty * minutes
+      hold(roles, minutes)
+      elapsed += minutes
+    }
+  }
+
+  for child, duty in duties {
+    outcome.cost = outcome.cost.replacing(Cost {}, cost.of(@policy, @entrants[child], duty))
+  }
+
+  outcome
+}
+
+// Takes off those who can't play, and fills the team and its goal. Returns whether anyone moved.
+fn Cover.fill_places(
+  self,
+  edit roles: List<Role>,
+  queues: Queues,
+  can_play: fn(Int) -> Bool,
+) -> Bool {
+  var is_changed = false, players = 0
+  for child, edit role in roles {
+    if role == :bench { continue }
+    if can_play(child) {
+      players += 1
+    } else {
+      role = :bench
+      is_changed = true
+    }
+  }
+
+  for child in queues.players {
+    if players == @policy.team_size { break }
+    if roles[child] != :bench or not can_play(child) { continue }
+    roles[child] = :outfield
+    players += 1
+    is_changed = true
+  }
+
+  if not roles.has(:goal)
+      and queues.keepers.first_where(child => roles[child] != :bench) is some(keeper) {
+    roles[keeper] = :goal
+  }
+
+  is_changed
+}
+
+// Improves the queues, and then again from several shaken copies of the best so far. The seed is
+// fixed, so a season always gets the same plan.
+fn search(take first: Cover) -> Cover {
+  var best = first, rng = random.new(1)
+
+  // The roles can change with each stretch, and whenever a child's daily limit runs out.
+  children = best.entrants.size
+  steps_per_try = children * (best.stretches.size + children)
+  tries = min(tries_per_role * children * best.queues.size, effort / restarts / steps_per_try)
+  best.improve(tries, edit rng)
+  for _ in 0..restarts {
+    var trial = copy best
+    for _ in 0..spells_per_restart {
+      edit queues = trial.queues[rng.below(trial.queues.size)]
+      rng.shuffle(edit queues.players)
+      rng.shuffle(edit queues.keepers)
+    }
+
+    trial.improve(tries, edit rng)
+    if trial.outcome() <= best.outcome() { best = trial }
+  }
+
+  best.trade_matches(tries)
+  best
+}
+
+// A try that makes no difference is kept too, since it may open the way to a gain.
+fn Cover.improve(edit self, tries: Int, edit rng: random.Rng) {
+  var least = @outcome()
+  for _ in 0..tries { @keep_unless_worse(@random_swaps(edit rng), edit least) }
+}
+
+// Has pairs of children trade their whole matches, for as long as that's a gain. Of two who are
+// alike, this gives the better match to the one who is further behind.
+fn Cover.trade_matches(edit self, tries: Int) {
+  var least = @outcome(), tries_left = tries
+  loop {
+    before = least
+    for one in 0..@entrants.size {
+      for other in 0..one {
+        if tries_left == 0 { return }
+        tries_left -= 1
+        swaps = List.filled_by(@queues.size, spell => Swap { spell, one, other })
+        @keep_unless_worse(swaps, edit least)
+      }
+    }
+
+    if least == before { return }
+  }
+}
+
+// `least` is the outcome of the queues, both before and after.
+fn Cover.keep_unless_worse(edit self, swaps: [Swap], edit least: Outcome) {
+  for swap in swaps { @apply(swap) }
+  outcome = @outcome()
+  if outcome <= least {
+    least = outcome
+  } else {
+    for swap in reverse swaps { @apply(swap) }
+  }
+}
+
+// Each swap shares a child with the one before, so that minutes lost in one spell can be made up in
+// another.
+fn Cover.random_swaps(self, edit rng: random.Rng) -> List<Swap> {
+  var swaps = List<Swap>(), one = rng.below(@entrants.size)
+  for _ in 0..rng.between(1, 3) {
+    other = rng.below(@entrants.size)
+    in_players = rng.chance(0.75)
+    in_keepers = not in_players or rng.chance(0.5)
+    swaps.push(Swap { spell: rng.below(@queues.size), one, other, in_players, in_keepers })
+    if rng.chance(0.5) { one = other }
+  }
+
+  swaps
+}
+
+fn Cover.apply(edit self, swap: Swap) {
+  edit queues = @queues[swap.spell]
+  if swap.in_players { trade(edit queues.players, swap.one, swap.other) }
+  if swap.in_keepers { trade(edit queues.keepers, swap.one, swap.other) }
+}
+
+fn trade(edit queue: List<Int>, one: Int, other: Int) {
+  for edit child in queue {
+    if child == one { child = other } else if child == other { child = one }
+  }
+}
