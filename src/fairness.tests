@@ -6,6 +6,7 @@ import time
 import ./clock { Length, Time }
 import ./fixture { Arrival, Fixture, Period, TimeAway }
 import ./guarantee { Policy }
+import ./helpers { two_halves }
 import ./model { daily_limits, is_there, minutes_of_play, sheet_by_hand }
 import ./plan
 import ./report { Standing }
@@ -229,4 +230,42 @@ test "that holds for 500 in which daily limits run out" {
 
 test "that holds when a child's daily limit runs out at a break, and leaves the team short" {
   expect_best_plan(small_match(each(785, 2211, 5137, 8769, 8837, 9090)))
+}
+
+// Each child's minutes when a coach picks a full team at random at each break, and replaces those
+// who reach a limit. Returns none if that coach runs out of children.
+fn minutes_at_random(
+  edit rng: random.Rng,
+  fixture: Fixture,
+  size: Int,
+  limits: [Int],
+) -> List<Int>? {
+  children = List.filled_by(limits.size, child => Int(child))
+  var played = limits.map(_ => 0), on = List<Int>(), last_breaks = 0
+  for (_, breaks) in minutes_of_play(fixture) {
+    on.retain(child => breaks == last_breaks and played[child] < limits[child])
+    bench = children.filter(child => not on.has(child) and played[child] < limits[child])
+    if on.size + bench.size < size { return none }
+    on += rng.sample(bench, size - on.size)
+    for child in on { played[child] += 1 }
+    last_breaks = breaks
+  }
+
+  played
+}
+
+test "a team of seven is kept full when its limits are just the minutes of a known plan" {
+  set_time_limit(120s)
+  var rng = random.new(1), compared = 0
+  while compared < 20 {
+    limits = List.filled_by(rng.between(8, 12), _ => rng.between(10, 60))
+    played = minutes_at_random(edit rng, two_halves(), 7, limits) else continue
+    children = List.filled_by(played.size, child => {
+      Child { name: "child {child}", daily_limit: Length(played[child]) }
+    })
+
+    team = Season { policy: Policy { team_size: 7, guarantee_percent: 50 }, children }
+    expect plan.for_match(team, two_halves()).frames.all(frame => frame.lineup.players.size == 7)
+    compared += 1
+  }
 }
