@@ -99,6 +99,19 @@ test "the team is kept full when the daily limits leave just enough minutes" {
   expect for_match(team, team.next else panic("it was given")).played() == [14, 36, 30, 0]
 }
 
+// Starting Cy would give her five minutes, but then Ben would have to keep goal for the other 35.
+test "keeping to the goal limit comes before giving everyone some time" {
+  next = fixture_from(
+    `"periods": [{"start": "10:00", "minutes": 50, "breaks": [40]}],`
+      + `"arrivals": [{"child": "Ben", "at": "10:05"}],`
+      + `"absences": [{"child": "Ana", "from": "10:20", "until": "10:40"},`
+      + `{"child": "Cy", "from": "10:05"}, {"child": "Di"}]`
+  )
+  var team = four_children([], `, "goal_limit": 30`)
+  team.policy.team_size = 1
+  expect for_match(team, next).played() == [20, 30, 0, 0]
+}
+
 test "a child who has left the team isn't picked" {
   var team = four_children([], more: ", \"next\": {match_on(6, "10:00")}")
   team.children[0].left = time.Date { year: 2027, month: 3, day: 5 }
