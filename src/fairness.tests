@@ -1,6 +1,5 @@
 // Compares plans for small matches with every plan that a coach could make by the rules. The aims
 // are written from NOTES.md, and nothing here calls the planner's own cost or its search.
-import arrays
 import random
 import time
 import ./clock { Length, Time }
@@ -181,7 +180,7 @@ fn SmallMatch.find_best(self, now: Progress, edit best: Misses) {
 }
 
 const all_teams: List<[Bool; 4]> =
-  List.filled_by(16, choice => arrays.map([1, 2, 4, 8], bit => choice / bit % 2 == 1))
+  List.filled_by(16, bits => [(bits & 1) > 0, (bits & 2) > 0, (bits & 4) > 0, (bits & 8) > 0])
 
 fn is_within(part: [Bool; 4], whole: [Bool; 4]) -> Bool {
   [0, 1, 2, 3].all(child => whole[child] or not part[child])
