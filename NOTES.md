@@ -12,6 +12,17 @@ The spec is a short brief. These are the readings that the league should confirm
   to mark a tournament can't overplay a child.
 - **Does extra time in one match excuse a shortfall in a later one?** We say no, since the promise
   is about each match. Extra time only makes up for earlier shortfalls.
+- **Is a child short if no break let them on?** We say yes. One who arrives a minute after the last
+  break is owed a share of the rest, and one who must leave a minute before half-time may not be
+  picked at all. The league could excuse those minutes, or allow a change between breaks for them.
+- **May a fit player be rested between breaks, to keep the team full later?** We say no. So when the
+  daily limits leave almost nothing to spare, a team can end a few minutes short.
+- **Should a sheet be refused if its keeper is injured and it names no other?** We accept it, and
+  count nobody as in goal. Whoever really took over is then credited as an outfield player, which can
+  hide a shortfall or a broken goal limit. Refusing would also stop a sheet that names them a minute late.
+- **Should a time long before the kickoff be refused?** We accept it, since a child can be hurt, or a
+  match called off, earlier in the day. But `1:30` written for `13:30` then makes an injury or an early
+  end cover the whole match. Those minutes vanish, and the next plan doesn't count them toward a limit.
 
 ## Rules that must always hold
 1. A drafted lineup has the right number of players and exactly one goalkeeper when enough children
@@ -37,7 +48,8 @@ The spec is a short brief. These are the readings that the league should confirm
   they return and were never taken off, they are playing again.
 - An injury belongs to one match. A child who is still hurt has to be listed in the next one too.
 - Substitutions in a played match may be at any time during it, and a team may have played short. Too
-  many players, or nobody in goal, is refused.
+  many players, or nobody in goal, is refused. That goes by the sheet alone, so an injured child has to
+  be taken off before another can have their place.
 - A break that falls in a stoppage is taken when play resumes.
 - A match has to end by midnight. Matches can't overlap, and the next one has to follow all the rest.
   One that was called off takes up no time, so neither rule counts it.

@@ -74,6 +74,8 @@ pub fn next_changes(season_json: [u8]) -> List<Change>? {
 }
 ```
 
+It isn't a package, so another project can't get it with `stet add`, and has to copy those modules.
+
 A `Season` can also be built directly. `season.read` fails with a `json.Error`, and `report.check` and
 `plan.for_match` with a `problem.BadMatch`.
 
@@ -86,6 +88,7 @@ Proved of every plan:
 - Each minute of play has a lineup, and no other minute does, so nobody is picked during a stoppage.
 - A lineup has no more than the team's size, nobody twice, and exactly one goalkeeper unless it's empty.
   It's short only if everyone on the team who is there and has minutes left that day is on the field.
+  That it spends the daily limits so as to keep the team full to the end is only tested.
 - Nobody is picked who isn't on the team that day, has yet to arrive, is injured or is absent.
 - Nobody is picked beyond their own or the league's daily limit, counting the minutes that the team
   sheets of that day's other matches give them.
@@ -110,16 +113,19 @@ Proved of the parts. That the rest of a report is put together from them is only
   how far behind a child is as the policy says, and missing it changes nothing.
 
 Only tested, against a slow model on random seasons, with sheets that were planned and kept by hand:
-- Putting matches in order, and carrying totals and shortfalls from one to the next.
+- Putting matches in order, refusing those that overlap, and carrying totals and shortfalls from one to
+  the next.
 - That a team sheet is refused just when it can't be true, and that a plan's own sheet is accepted.
 
 Only tested, by examples:
-- Reading the file, printing and writing JSON, and refusing overlaps, play past midnight and unknown names.
+- Reading the file, printing and writing JSON, and refusing periods that overlap, play past midnight and unknown names.
 
-That a plan favors those who are furthest behind is only tested too. It comes from a search, which isn't
-sure to find the fairest plan, and stops early on a huge match. What's proved still holds then.
-- On 500 small matches, with late, injured and absent children, the plan is as good as the best of all
-  that change only at breaks. The test measures by the aims in NOTES.md, with its own code.
-- Where a change between breaks can't be avoided, no test knows the best plan. Random tests check that
-  of two children who are otherwise alike, one who was further behind and still hasn't caught up is
-  never credited with less.
+The aims in NOTES.md are only tested too: the fewest empty places and changes between breaks, the goal
+limit, and favoring those who are furthest behind. A plan comes from a search, which isn't sure to find
+the best one, and stops early on a huge match. What's proved still holds then.
+- On 1,500 matches of up to four children, with late, injured and absent ones and limits that run out,
+  the plan is as good as the best that the rules allow. The test measures the aims with its own code.
+- On 20 matches of seven a side, whose limits leave no minute to spare, the team is kept full. On other
+  such matches the search can miss, and the plan then says when the team is short.
+- Random tests check that of two children who are otherwise alike, one who was further behind and still
+  hasn't caught up is never credited with less.
