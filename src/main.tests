@@ -123,6 +123,86 @@ test "a mistake in the season exits with 1, and says where it is" with scenarios
   })
 }
 
+// Ana starts in goal and Ben on the field at 13:00, and the next match is at 15:00. `played` and
+// `next` are any other fields of those matches, each after a comma.
+fn afternoon(played: Str, next: Str = "") -> Text {
+  """
+    \{
+      "policy": \{
+        "guarantee_percent": 50, "team_size": 2, "daily_limit": 60,
+        "goal_credit_percent": 50, "goal_limit": 20
+      },
+      "children": [\{"name": "Ana"}, \{"name": "Ben"}, \{"name": "Cy"}],
+      "matches": [
+        \{{halves_at("13:00", "13:25")}, "starters": ["Ana", "Ben"], "keeper": "Ana"{played}}
+      ],
+      "next": \{{halves_at("15:00", "15:25")}{next}}
+    }
+    """
+}
+
+fn halves_at(first: Str, second: Str) -> Text {
+  half = `"minutes": 20, "breaks": [10]`
+  """
+    "date": "2027-03-06",
+    "periods": [\{"start": "{first}", {half}}, \{"start": "{second}", {half}}]
+    """
+}
+
+fn refusal(kickoff: Str, problem: Str) -> CommandResult {
+  CommandResult {
+    exit_code: 1,
+    stderr: "fair-minutes: the match on 2027-03-06 at {kickoff}: {problem}\n",
+  }
+}
+
+const too_early = "is more than 8 hours before the kickoff, and times are on the 24-hour clock"
+
+test "a played match with a time on the 12-hour clock is refused" with scenarios {
+  command = each("check -", "plan -", "plan --json -")
+  (slip, named) = each(
+    (`, "ended_at": "1:40"`, "01:40"),
+    (`, "injuries": [{"child": "Ben", "from": "04:59"}]`, "04:59"),
+    (`, "absences": [{"child": "Cy", "until": "1:25"}]`, "01:25"),
+  )
+  with_tool(() => {
+    expect run_command(command, input: afternoon(slip)) == refusal("13:00", "{named} {too_early}")
+  })
+}
+
+test "plan names the earliest such time in the next match" with scenarios {
+  slips = `, "arrivals": [{"child": "Cy", "at": "3:15"}],`
+    + `"stoppages": [{"from": "3:05", "until": "3:08"}]`
+  with_tool(() => {
+    expect run_command("plan -", input: afternoon("", slips))
+      == refusal("15:00", "03:05 {too_early}")
+  })
+}
+
+test "check accepts just 8 hours before, time away from 00:00, and a slip in next" with scenarios {
+  played = `, "injuries": [{"child": "Ben", "from": "05:00", "until": "13:10"}],`
+    + `"absences": [{"child": "Cy", "from": "00:00", "until": "13:25"}]`
+  next = `, "arrivals": [{"child": "Cy", "at": "3:15"}]`
+  expected = """
+    2027-03-06 13:00, 40 minutes of play
+    Child  Available  Played  In goal  Credited  Owed  Short
+    Ana           40      40       40        20    20      -  20 minutes too long in goal
+    Ben           30      30        0        30    15      -
+    Cy            20       0        0         0    10     10
+
+    Season
+    Child  Available  Played  In goal  Credited  Behind
+    Ana           40      40       40        20       -
+    Ben           30      30        0        30       -
+    Cy            20       0        0         0      10
+
+    """
+  with_tool(() => {
+    expect run_command("check -", input: afternoon(played, next))
+      == CommandResult { stdout: expected }
+  })
+}
+
 test "a file that can't be read exits with 2" with scenarios {
   with_tool(() => {
     expect run_command("check x")
