@@ -36,6 +36,22 @@ pub data TimeAway is Json { child: Text, from: Time = start_of_day, until: Time 
 
 pub fn Fixture.kickoff(self) -> Time { @periods[0].start }
 
+// Whether the fixture says that something happened then. Time away from 00:00 only means that the
+// child was away from the start.
+spec fn Fixture.has_event_at(self, at: Time) -> Bool {
+  @ended_at == at
+    or (any stoppage in @stoppages { stoppage.from == at or stoppage.until == at })
+    or (any arrival in @arrivals { arrival.at == at })
+    or any away in @injuries + @absences { (away.from == at and at.minute > 0) or away.until == at }
+}
+
+// Nothing is more than 8 hours before the kickoff, as 1:40 would be if it were written for 13:40.
+pub spec fn Fixture.has_plausible_times(self) -> Bool {
+  every at: Time {
+    if @has_event_at(at) { @kickoff().minute - at.minute <= 8 * 60 }
+  }
+}
+
 pub spec fn Fixture.has_stoppage_at(self, minute: Int) -> Bool {
   any stoppage in @stoppages { stoppage.from.minute <= minute < stoppage.until.minute }
 }

@@ -37,6 +37,12 @@ pub fn for_match(season: Season, fixture: Fixture) -> Plan fails BadMatch {
     succeeds
   }
 
+  // No plan is made from a match that has a time long before its kickoff.
+  claim if succeeds {
+    fixture.has_plausible_times()
+      and every played in season.matches { played.fixture.value.has_plausible_times() }
+  }
+
   // It starts from the season's own report, and the minutes that it shows are those of its lineups.
   claim if succeeds { identical(result.before, report.check(season)) }
   claim if succeeds {

@@ -38,6 +38,9 @@ pub data Standing {
 
 pub fn check(season: Season) -> Report fails BadMatch {
   claim if succeeds { result.adds_up(season.children, season.matches) }
+  claim if succeeds {
+    every played in season.matches { played.fixture.value.has_plausible_times() }
+  }
 
   standings = Map.of(season.children, child => (child.name, Standing {}))
   var report = Report { matches: [], standings }
