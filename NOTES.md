@@ -20,9 +20,6 @@ The spec is a short brief. These are the readings that the league should confirm
 - **Should a sheet be refused if its keeper is injured and it names no other?** We accept it, and
   count nobody as in goal. Whoever really took over is then credited as an outfield player, which can
   hide a shortfall or a broken goal limit. Refusing would also stop a sheet that names them a minute late.
-- **Should a time long before the kickoff be refused?** We accept it, since a child can be hurt, or a
-  match called off, earlier in the day. But `1:30` written for `13:30` then makes an injury or an early
-  end cover the whole match. Those minutes vanish, and the next plan doesn't count them toward a limit.
 
 ## Rules that must always hold
 1. A drafted lineup has the right number of players and exactly one goalkeeper when enough children
@@ -32,6 +29,8 @@ The spec is a short brief. These are the readings that the league should confirm
 4. Time spent injured or absent never counts against the coach.
 5. A plan takes off a child who could play on, or takes them out of goal, only at a permitted break.
 6. Spare minutes go first to the children who are furthest behind over the season.
+7. No report or plan is made from a match that has a time more than 8 hours before its kickoff, other
+   than the `00:00` that an injury or absence is from.
 
 ## Other rules
 - A plan's aims, from the most important: leave the fewest places empty; make no change between breaks;
@@ -53,5 +52,7 @@ The spec is a short brief. These are the readings that the league should confirm
 - A break that falls in a stoppage is taken when play resumes.
 - A match has to end by midnight. Matches can't overlap, and the next one has to follow all the rest.
   One that was called off takes up no time, so neither rule counts it.
+- Of several times that are too long before the kickoff, the earliest is named. The limit covers every
+  `until`, even of time away from the start of the day. Only `plan` applies it to the next match.
 - Names have to match exactly. An unknown name or field is refused.
 - The same season always gets the same plan.

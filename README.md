@@ -53,6 +53,11 @@ and lengths are whole minutes. A field marked ? may be left out.
 | `starters`, `keeper` | Who started, and which of them was in goal |
 | `substitutions`? | A list of `{at, off?, on?, keeper?}`. `off` and `on` are lists of names |
 
+A match is refused if its `ended_at`, or a time in a stoppage, an arrival, an injury or an absence, is
+more than 8 hours before its kickoff, as `1:40` would be if it were typed for `13:40`. For something
+that really happened earlier, write the kickoff's time. An injury or absence may still have no `from`,
+or be from `00:00`, which both mean from the start of the day.
+
 ## The library
 
 Every module in src/ but main.stet is the library, and does no input or output. A module beside them

@@ -2,6 +2,10 @@
 import json { Json }
 import time
 import ./clock { Length, Time, end_of_day, start_of_day }
+import ./problem { Problem }
+
+// A time that is further than this before the kickoff is taken for one on the 12-hour clock.
+pub const max_hours_early = 8
 
 pub data Fixture is Json {
   date: time.Date,
@@ -50,6 +54,31 @@ pub spec fn Fixture.has_plausible_times(self) -> Bool {
   every at: Time {
     if @has_event_at(at) { @kickoff().minute - at.minute <= 8 * 60 }
   }
+}
+
+pub fn Fixture.check_times(self) fails Problem {
+  claim succeeds == @has_plausible_times()
+  claim if fails :too_early(named) {
+    @has_event_at(named) and every at: Time {
+      if @has_event_at(at) { named.minute <= at.minute }
+    }
+  }
+
+  earliest = @event_times().min_by(at => at.minute) else return
+  if earliest.minute < @kickoff().minute - max_hours_early * 60 { fail :too_early(earliest) }
+}
+
+fn Fixture.event_times(self) -> List<Time> {
+  claim every at: Time { result.has(at) == @has_event_at(at) }
+
+  times_away = @injuries + @absences
+  var times = @stoppages.map(stoppage => stoppage.from)
+    + @stoppages.map(stoppage => stoppage.until)
+    + @arrivals.map(arrival => arrival.at)
+    + times_away.map(away => away.from).filter(from => from != start_of_day)
+    + times_away.map(away => away.until)
+  if @ended_at is some(end) { times.push(end) }
+  times
 }
 
 pub spec fn Fixture.has_stoppage_at(self, minute: Int) -> Bool {

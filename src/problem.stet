@@ -1,6 +1,7 @@
 // The mistakes that a record of a match can have.
 import time
 import ./clock { Time }
+import ./fixture { max_hours_early }
 
 // A problem, and the match that has it.
 pub data BadMatch { date: time.Date, kickoff: Time, problem: Problem }
@@ -12,6 +13,7 @@ pub BadMatch is Shown {
 pub type Problem =
   | periods_overlap(start: Time)
   | past_midnight
+  | too_early(at: Time)
   | before_last_match_ended
   | not_on_team(child: Text)
   | outside_match(at: Time)  // A substitution is before the kickoff or after the end.
@@ -25,6 +27,8 @@ pub Problem is Shown {
     match self {
       :periods_overlap(start) => "the period at {start} starts before the one before it has ended"
       :past_midnight => "the match runs past midnight"
+      :too_early(at) => "{at} is more than {max_hours_early} hours before the kickoff, "
+        + "and times are on the 24-hour clock"
       :before_last_match_ended => "it starts before another recorded match has ended"
       :not_on_team(child) => "{child} isn't on the team that day"
       :outside_match(at) => "the substitution at {at} isn't during the match"

@@ -47,6 +47,7 @@ pub fn check(season: Season) -> Report fails BadMatch {
   in_order = season.matches.sorted_by(played => place_in_season(played.fixture.value))
   for done, played in in_order {
     invariant report.adds_up(season.children, in_order[..done])
+    invariant every earlier in in_order[..done] { earlier.fixture.value.has_plausible_times() }
 
     report.add_played(season, played) catch problem { fail blame(played.fixture.value, problem) }
   }
@@ -79,6 +80,7 @@ pub fn blame(fixture: Fixture, take problem: Problem) -> BadMatch {
 }
 
 fn Report.add_played(edit self, season: Season, played: PlayedMatch) fails Problem {
+  claim if succeeds { played.fixture.value.has_plausible_times() }
   claim if succeeds {
     every child in season.children {
       every date: time.Date {

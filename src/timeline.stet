@@ -11,6 +11,8 @@ pub data Tick { minute: Minute, is_break: Bool }
 pub data Timeline { ticks: List<Tick>, end: Time }
 
 pub fn of(fixture: Fixture) -> Timeline fails Problem {
+  claim if succeeds { fixture.has_plausible_times() }
+
   // Playing time is only ever counted in ticks, so a stoppage is nobody's playing time.
   claim if succeeds {
     every tick in result.ticks { is_live(fixture, tick.minute) }
@@ -25,6 +27,7 @@ pub fn of(fixture: Fixture) -> Timeline fails Problem {
     every tick in result.ticks { tick.is_break == is_break_at(fixture, tick.minute) }
   }
 
+  fixture.check_times()
   for index in 1..fixture.periods.size {
     invariant every later in 0..index {
       every earlier in 0..=later {
