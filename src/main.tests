@@ -203,6 +203,51 @@ test "check accepts just 8 hours before, time away from 00:00, and a slip in nex
   })
 }
 
+test "a keeper who is away while another child plays is refused" with scenarios {
+  command = each("check -", "plan -")
+  (slip, problem) = each(
+    (`, "injuries": [{"child": "Ana", "from": "13:05"}]`, "Ana is in goal at 13:05"),
+    (`, "absences": [{"child": "Ana"}]`, "Ana is in goal at 13:00"),
+    (
+      `, "injuries": [{"child": "Ana", "from": "13:21"}],`
+        + `"substitutions": [{"at": "13:26", "off": ["Ana"], "on": ["Cy"], "keeper": "Ben"}]`,
+      "Ana is in goal at 13:25",
+    ),
+    (
+      `, "arrivals": [{"child": "Cy", "at": "13:15"}],`
+        + `"substitutions": [{"at": "13:10", "off": ["Ana"], "on": ["Cy"], "keeper": "Cy"}]`,
+      "Cy is in goal at 13:10",
+    ),
+  )
+  with_tool(() => {
+    expect run_command(command, input: afternoon(slip))
+      == refusal("13:00", "{problem}, but isn't available")
+  })
+}
+
+test "an injured keeper's successor may be named as play resumes" with scenarios {
+  played = `, "injuries": [{"child": "Ana", "from": "13:05"}],`
+    + `"stoppages": [{"from": "13:05", "until": "13:08"}],`
+    + `"substitutions": [{"at": "13:08", "off": ["Ana"], "on": ["Cy"], "keeper": "Ben"}]`
+  expected = """
+    2027-03-06 13:00, 40 minutes of play
+    Child  Available  Played  In goal  Credited  Owed  Short
+    Ana            5       5        5       2.5   2.5      -
+    Ben           40      40       35      22.5    20      -  15 minutes too long in goal
+    Cy            40      35        0        35    20      -
+
+    Season
+    Child  Available  Played  In goal  Credited  Behind
+    Ana            5       5        5       2.5       -
+    Ben           40      40       35      22.5       -
+    Cy            40      35        0        35       -
+
+    """
+  with_tool(() => {
+    expect run_command("check -", input: afternoon(played)) == CommandResult { stdout: expected }
+  })
+}
+
 test "a file that can't be read exits with 2" with scenarios {
   with_tool(() => {
     expect run_command("check x")
