@@ -180,6 +180,8 @@ pub fn read_sheet(team: Season, fixture: Fixture, sheet: TeamSheet) -> Map<Text,
     if not in_play.has(minute) { continue }
     if is_in_goal.size > team.policy.team_size { return none }
     if is_in_goal.size > 0 and not is_in_goal.values().has(true) { return none }
+    playing = is_in_goal.keys().filter(name => is_there(fixture, name, minute))
+    if playing.size > 0 and not playing.any(name => is_in_goal[name]) { return none }
     for name, edit minutes in tallies {
       if not is_there(fixture, name, minute) { continue }
       minutes.available += 1
@@ -231,9 +233,50 @@ fn add_match(
   })
 }
 
-pub fn sheet_by_hand(edit rng: random.Rng, team: Season, fixture: Fixture) -> TeamSheet {
+// Its only possible mistake is a keeper who is away.
+fn careless_sheet(edit rng: random.Rng, team: Season, fixture: Fixture) -> TeamSheet {
   squad = squad_for(team, fixture)
   random_sheet(edit rng, squad, team.policy.team_size, kickoff_of(fixture), end_of(fixture))
+}
+
+// A sheet's keeper in one minute of play. If they are away, `stand_in` is any child who is playing.
+data Goal { at: Time, keeper: Text?, stand_in: Text? }
+
+fn goal_by_minute(team: Season, fixture: Fixture, sheet: TeamSheet) -> List<Goal> {
+  names = squad_for(team, fixture)
+  in_order = TeamSheet {
+    ..sheet,
+    substitutions: sheet.substitutions.sorted_by(made => made.at.minute),
+  }
+
+  minutes_of_play(fixture).map(((minute, _)) => {
+    keeper: Text? = names.first_where(name => is_keeper(in_order, name, minute))
+    playing =
+      names.filter(name => is_on(in_order, name, minute) and is_there(fixture, name, minute))
+    stand_in: Text? = if playing.any(name => name == keeper) { none } else { playing.first() }
+    Goal { at: Time { minute }, keeper, stand_in }
+  })
+}
+
+// Writes down who was in goal while the keeper was away. It draws nothing, so seeds keep their
+// teams.
+fn with_stand_ins(team: Season, fixture: Fixture, sheet: TeamSheet) -> TeamSheet {
+  var complete = copy sheet, standing_in: Text? = none
+  for goal in goal_by_minute(team, fixture, sheet) {
+    if goal.stand_in == standing_in { continue }
+    complete.substitutions.push(Substitution {
+      at: goal.at,
+      keeper: goal.stand_in else goal.keeper,
+    })
+
+    standing_in = goal.stand_in
+  }
+
+  complete
+}
+
+pub fn sheet_by_hand(edit rng: random.Rng, team: Season, fixture: Fixture) -> TeamSheet {
+  with_stand_ins(team, fixture, careless_sheet(edit rng, team, fixture))
 }
 
 test "a season kept by hand matches the model, and plans made from it keep the rules" (seed: u32) {
@@ -281,6 +324,29 @@ test "a sheet with a stray entry is refused just when it can't be true" (seed: u
   }
 }
 
+test "a sheet is refused just when its keeper is away while others play" (seed: u32) {
+  set_time_limit(120s)
+  var rng = random.new(seed), team = random_changing_team(edit rng)
+  for _ in 0..5 {
+    fixture = random_fixture(edit rng, team, 2)
+    sheet = careless_sheet(edit rng, team, fixture)
+    team.matches = [PlayedMatch.new(fixture, sheet)]
+    first = goal_by_minute(team, fixture, sheet).first_where(goal => goal.stand_in is not none)
+    if first is some(Goal { at, keeper: some(keeper), .. }) {
+      expect read_sheet(team, fixture, sheet) is none
+      expect problem_with(team) == "{keeper} is in goal at {at}, but isn't available"
+    } else {
+      expect read_sheet(team, fixture, sheet)?.values()
+        == report.check(team).matches[0].lines.map(line => line.tally)
+    }
+  }
+}
+
+fn problem_with(team: Season) -> Text? {
+  _ = report.check(team) catch bad { return "{bad.problem}" }
+  none
+}
+
 fn expect_behind_are_favored(seed: u32) {
   var rng = random.new(seed), team = random_team(edit rng)
   for edit child in team.children { child.daily_limit = none }
@@ -291,8 +357,9 @@ fn expect_behind_are_favored(seed: u32) {
       team.children.map(child => child.name),
       min(team.policy.team_size, team.children.size),
     )
-    sheet = TeamSheet { starters, keeper: starters[0] }
-    team.matches.push(PlayedMatch.new(random_fixture(edit rng, team, number), sheet))
+    fixture = random_fixture(edit rng, team, number)
+    sheet = with_stand_ins(team, fixture, TeamSheet { starters, keeper: starters[0] })
+    team.matches.push(PlayedMatch.new(fixture, sheet))
   }
 
   next = Fixture { ..random_fixture(edit rng, team, 4), arrivals: [], injuries: [], absences: [] }

@@ -134,6 +134,10 @@ fn check_names(names: [Text], children: [Child]) fails Problem {
 
 // Adds the season's next match, whether it was played or is only planned.
 pub fn Report.add(edit self, season: Season, fixture: Fixture, play: Timeline, frames: [Frame]) {
+  proved require every frame in frames {
+    counts_one_keeper(season.squad(fixture.date), fixture, frame)
+  }
+
   claim @matches.size == old @matches.size + 1 and @matches[..old @matches.size] == old @matches
   claim @matches.last() is some(added)
     and added.date == fixture.date
@@ -173,6 +177,13 @@ pub fn Report.add(edit self, season: Season, fixture: Fixture, play: Timeline, f
     minutes: frames.size,
     lines,
   })
+}
+
+// If any child is counted as playing in that minute, exactly one is counted as in goal.
+spec fn counts_one_keeper(squad: [Child], fixture: Fixture, frame: Frame) -> Bool {
+  if any child in squad { tally.is_playing(frame, fixture, child.name) } {
+    squad.count(child => tally.is_in_goal(frame, fixture, child.name)) == 1
+  }
 }
 
 // There is a line for each child in the squad, which has their minutes in those frames.

@@ -14,11 +14,14 @@ pub spec fn is_playing(frame: Frame, fixture: Fixture, child: Str) -> Bool {
   fixture.is_there(child, frame.minute) and frame.lineup.players.has(child)
 }
 
+pub spec fn is_in_goal(frame: Frame, fixture: Fixture, child: Str) -> Bool {
+  is_playing(frame, fixture, child) and frame.lineup.keeper == child
+}
+
 pub spec fn Tally.counts(self, child: Str, fixture: Fixture, frames: [Frame]) -> Bool {
   @available == frames.count(frame => fixture.is_there(child, frame.minute))
     and @played == played_in(frames, fixture, child)
-    and @in_goal
-      == frames.count(frame => is_playing(frame, fixture, child) and frame.lineup.keeper == child)
+    and @in_goal == frames.count(frame => is_in_goal(frame, fixture, child))
 }
 
 pub fn of(child: Str, fixture: Fixture, frames: [Frame]) -> Tally {
