@@ -17,9 +17,6 @@ The spec is a short brief. These are the readings that the league should confirm
   picked at all. The league could excuse those minutes, or allow a change between breaks for them.
 - **May a fit player be rested between breaks, to keep the team full later?** We say no. So when the
   daily limits leave almost nothing to spare, a team can end a few minutes short.
-- **Should a sheet be refused if its keeper is injured and it names no other?** We accept it, and
-  count nobody as in goal. Whoever really took over is then credited as an outfield player, which can
-  hide a shortfall or a broken goal limit. Refusing would also stop a sheet that names them a minute late.
 
 ## Rules that must always hold
 1. A drafted lineup has the right number of players and exactly one goalkeeper when enough children
@@ -31,6 +28,7 @@ The spec is a short brief. These are the readings that the league should confirm
 6. Spare minutes go first to the children who are furthest behind over the season.
 7. No report or plan is made from a match that has a time more than 8 hours before its kickoff, other
    than the `00:00` that an injury or absence is from.
+8. In an accepted match, whenever any child is counted as playing, exactly one is counted as in goal.
 
 ## Other rules
 - A plan's aims, from the most important: leave the fewest places empty; make no change between breaks;
@@ -49,6 +47,7 @@ The spec is a short brief. These are the readings that the league should confirm
 - Substitutions in a played match may be at any time during it, and a team may have played short. Too
   many players, or nobody in goal, is refused. That goes by the sheet alone, so an injured child has to
   be taken off before another can have their place.
+- When a sheet is refused because its keeper is away, the first such minute of play is named.
 - A break that falls in a stoppage is taken when play resumes.
 - A match has to end by midnight. Matches can't overlap, and the next one has to follow all the rest.
   One that was called off takes up no time, so neither rule counts it.

@@ -58,6 +58,10 @@ more than 8 hours before its kickoff, as `1:40` would be if it were typed for `1
 that really happened earlier, write the kickoff's time. An injury or absence may still have no `from`,
 or be from `00:00`, which both mean from the start of the day.
 
+A played match is refused if, in any minute of play, its keeper is injured, absent or yet to arrive
+while another child on the field is there. Name the new `keeper` in a substitution at that minute, or
+after a stoppage or an interval, by the time that play resumes.
+
 ## The library
 
 Every module in src/ but main.stet is the library, and does no input or output. A module beside them

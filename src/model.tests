@@ -263,7 +263,7 @@ fn goal_by_minute(team: Season, fixture: Fixture, sheet: TeamSheet) -> List<Goal
 fn with_stand_ins(team: Season, fixture: Fixture, sheet: TeamSheet) -> TeamSheet {
   var complete = copy sheet, standing_in: Text? = none
   for goal in goal_by_minute(team, fixture, sheet) {
-    if goal.stand_in == standing_in { continue }
+    if goal.stand_in is none and standing_in is none { continue }
     complete.substitutions.push(Substitution {
       at: goal.at,
       keeper: goal.stand_in else goal.keeper,

@@ -126,6 +126,12 @@ pub fn for_match(season: Season, fixture: Fixture) -> Plan fails BadMatch {
     }
   }
 
+  prove every frame in frames {
+    report.counts_one_keeper(season.squad(fixture.date), fixture, frame)
+  } by {
+    report.keeper_counts_once(season, fixture, frame)
+  }
+
   var after = copy before
   after.add(season, fixture, play, frames)
   Plan { ticks: play.ticks, frames, before, after }

@@ -21,6 +21,7 @@ pub type Problem =
   | not_on(child: Text, at: Time)
   | too_many_players(at: Time)
   | no_keeper(at: Time)
+  | keeper_away(child: Text, at: Time)
 
 pub Problem is Shown {
   fn text(self) -> Text {
@@ -36,6 +37,7 @@ pub Problem is Shown {
       :not_on(child, at) => "{child} isn't on the field at {at}"
       :too_many_players(at) => "there are too many players on the field at {at}"
       :no_keeper(at) => "nobody is in goal at {at}"
+      :keeper_away(child, at) => "{child} is in goal at {at}, but isn't available"
     }
   }
 }

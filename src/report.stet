@@ -8,6 +8,7 @@ import ./guarantee { Minutes, Policy }
 import ./lineup { Frame }
 import ./problem { BadMatch, Problem }
 import ./season { Child, PlayedMatch, Season, played_on }
+import ./sheet { only_named_children_play }
 import ./tally { Tally }
 import ./timeline { Timeline }
 
@@ -104,6 +105,13 @@ fn Report.add_played(edit self, season: Season, played: PlayedMatch) fails Probl
     frames_count_as_sheet(played, frames, child.name)
   }
 
+  prove every frame in frames {
+    counts_one_keeper(season.squad(fixture.date), fixture, frame)
+  } by {
+    only_named_children_play(sheet, frame)
+    keeper_counts_once(season, fixture, frame)
+  }
+
   @add(season, fixture, play, frames)
   spec added = @matches[@matches.size - 1]
   prove every child in season.children {
@@ -127,6 +135,12 @@ pub fn Report.check_can_follow(self, season: Season, fixture: Fixture, play: Tim
 }
 
 fn check_names(names: [Text], children: [Child]) fails Problem {
+  claim if succeeds {
+    every name in names {
+      any child in children { child.name == name }
+    }
+  }
+
   for name in names {
     if not children.any(child => child.name == name) { fail :not_on_team(name) }
   }
@@ -180,7 +194,7 @@ pub fn Report.add(edit self, season: Season, fixture: Fixture, play: Timeline, f
 }
 
 // If any child is counted as playing in that minute, exactly one is counted as in goal.
-spec fn counts_one_keeper(squad: [Child], fixture: Fixture, frame: Frame) -> Bool {
+pub spec fn counts_one_keeper(squad: [Child], fixture: Fixture, frame: Frame) -> Bool {
   if any child in squad { tally.is_playing(frame, fixture, child.name) } {
     squad.count(child => tally.is_in_goal(frame, fixture, child.name)) == 1
   }

@@ -51,6 +51,16 @@ test "too long in goal is reported" {
   expect report.matches[0].lines.map(line => line.over_goal_limit) == [15, 0, 0, 0]
 }
 
+test "an injured child may stay on the sheet outfield, or in goal if nobody else is playing" {
+  (injuries, played) = each(
+    (`{"child": "Ben", "from": "10:05"}`, [40, 5, 0, 0]),
+    (`{"child": "Ana", "from": "10:10"}, {"child": "Ben", "from": "10:05"}`, [10, 5, 0, 0]),
+    (`{"child": "Ana", "from": "10:40"}`, [40, 40, 0, 0]),
+  )
+  report = check(four_children([played_by("Ana", "Ben", 6, more: ", \"injuries\": [{injuries}]")]))
+  expect report.matches[0].lines.map(line => Int(line.tally.played)) == played
+}
+
 test "a child is owed nothing from before they joined, and can't have played then" {
   var team = four_children([played_by("Ana", "Ben", 6), played_by("Ana", "Ben", 13)])
   team.children[3].joined = time.Date { year: 2027, month: 3, day: 7 }

@@ -6,6 +6,7 @@ import ./clock { Time }
 import ./fixture { Fixture }
 import ./lineup { Frame, Lineup, empty_field }
 import ./problem { Problem }
+import ./tally { is_goal_kept }
 import ./timeline { Timeline }
 
 // The keeper is one of the starters.
@@ -59,6 +60,10 @@ pub spec fn TeamSheet.made_by(self, minute: Int) -> [Substitution] {
 }
 
 pub spec fn is_on_after(starters: [Text], made: [Substitution], child: Text) -> Bool {
+  claim if result {
+    starters.has(child) or any substitution in made { substitution.on.has(child) }
+  }
+
   last = made.last() else return starters.has(child)
   was_on = is_on_after(starters, made[..made.size - 1], child)
   last.on.has(child) or (was_on and not last.off.has(child))
@@ -83,6 +88,10 @@ pub fn TeamSheet.replay(self, fixture: Fixture, play: Timeline, team_size: Int) 
     every frame in result { @gives(frame) }
   }
 
+  claim if succeeds {
+    every frame in result { is_goal_kept(frame, fixture) }
+  }
+
   for substitution in @substitutions {
     if not fixture.kickoff().minute <= substitution.at.minute <= play.end.minute {
       fail :outside_match(substitution.at)
@@ -103,12 +112,15 @@ pub fn TeamSheet.replay(self, fixture: Fixture, play: Timeline, team_size: Int) 
 
   var made = 0, frames = List<Frame>()
   for done, tick in play.ticks {
+    invariant every frame in frames { is_goal_kept(frame, fixture) }
+    invariant if lineup.keeper is some(keeper) { lineup.players.has(keeper) }
     invariant made <= in_order.size and leads_to(@starters, @keeper, in_order[..made], lineup)
     invariant made == 0
       or (done > 0 and in_order[made - 1].at.minute <= play.ticks[done - 1].minute)
 
     while in_order.get(made) is some(next) and next.at.minute <= tick.minute {
       invariant made <= in_order.size and leads_to(@starters, @keeper, in_order[..made], lineup)
+      invariant if lineup.keeper is some(keeper) { lineup.players.has(keeper) }
       invariant made == 0 or in_order[made - 1].at.minute <= tick.minute
 
       next.apply_to(edit lineup)
@@ -123,12 +135,22 @@ pub fn TeamSheet.replay(self, fixture: Fixture, play: Timeline, team_size: Int) 
     // These are checked only as play goes on, so that one change can be written as several.
     now = Time { minute: tick.minute }
     if lineup.players.size > team_size { fail :too_many_players(now) }
-    if lineup.keeper is none and not lineup.players.is_empty() { fail :no_keeper(now) }
+    check_keeper(lineup, fixture, now)
     frames.push(Frame { minute: tick.minute, lineup })
   }
 
   for after_play in in_order[made..] { after_play.apply_to(edit lineup) }
   frames
+}
+
+// A keeper who is away needs no successor while all the other players are away too.
+fn check_keeper(lineup: Lineup, fixture: Fixture, now: Time) fails Problem {
+  if lineup.players.is_empty() { return }
+  keeper = lineup.keeper else fail :no_keeper(now)
+  if not fixture.is_available(keeper, now.minute)
+      and lineup.players.any(child => fixture.is_available(child, now.minute)) {
+    fail :keeper_away(keeper, now)
+  }
 }
 
 fn Substitution.apply_to(self, edit lineup: Lineup) fails Problem {

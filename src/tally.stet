@@ -18,6 +18,13 @@ pub spec fn is_in_goal(frame: Frame, fixture: Fixture, child: Str) -> Bool {
   is_playing(frame, fixture, child) and frame.lineup.keeper == child
 }
 
+// If any child is playing, so is the keeper.
+pub spec fn is_goal_kept(frame: Frame, fixture: Fixture) -> Bool {
+  if any child in frame.lineup.players { fixture.is_there(child, frame.minute) } {
+    frame.lineup.keeper is some(keeper) and is_playing(frame, fixture, keeper)
+  }
+}
+
 pub spec fn Tally.counts(self, child: Str, fixture: Fixture, frames: [Frame]) -> Bool {
   @available == frames.count(frame => fixture.is_there(child, frame.minute))
     and @played == played_in(frames, fixture, child)

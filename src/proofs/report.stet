@@ -28,3 +28,22 @@ proof fn one_line_each(
     every j in 0..i { squad[i].name != squad[j].name }
   }
 }
+
+// No two children have the same name, so a keeper who is on the team is counted just once.
+pub proof fn keeper_counts_once(season: Season, fixture: Fixture, frame: Frame) {
+  require tally.is_goal_kept(frame, fixture)
+  require every name in frame.lineup.players {
+    any child in season.children { child.name == name and child.is_on_team(fixture.date) }
+  }
+
+  claim counts_one_keeper(
+    season.children.filter(child => child.is_on_team(fixture.date)),
+    fixture,
+    frame,
+  )
+
+  squad = season.children.filter(child => child.is_on_team(fixture.date))
+  prove every i in 0..squad.size {
+    every j in 0..i { squad[i].name != squad[j].name }
+  }
+}
