@@ -29,6 +29,7 @@ The spec is a short brief. These are the readings that the league should confirm
 7. No report or plan is made from a match that has a time more than 8 hours before its kickoff, other
    than the `00:00` that an injury or absence is from.
 8. In an accepted match, whenever any child is counted as playing, exactly one is counted as in goal.
+9. A plan's own entry for "matches" is always accepted.
 
 ## Other rules
 - A plan's aims, from the most important: leave the fewest places empty; make no change between breaks;

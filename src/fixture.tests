@@ -1,6 +1,8 @@
+import json
 import random
 import ./helpers { four_children }
 import ./plan
+import ./problem { BadMatch }
 import ./report
 import ./season { PlayedMatch, Season }
 import ./sheet { TeamSheet }
@@ -73,5 +75,23 @@ test "a match is refused just when a time is too early, and the earliest is name
     played = Season { ..team, matches: [PlayedMatch.new(drawn, TeamSheet { starters: [] })] }
     expect refusal_from(() => { _ = report.check(played) }) == expected
     expect refusal_from(() => { _ = plan.for_match(team, drawn) }) == expected
+  }
+}
+
+test "a plan's own entry is accepted, whatever its times and the day's other matches" (seed: u32) {
+  set_time_limit(120s)
+  var rng = random.new(seed), team = four_children([], `, "daily_limit": 15`)
+  for _ in 0..10 {
+    (drawn, _) = fixture_with_times(edit rng, 450 + rng.below(20) * 5)
+    drafted = plan.for_match(team, drawn) catch BadMatch {
+      problem: :too_early(_) | :before_last_match_ended,
+      ..,
+    } {
+      continue
+    }
+
+    entry = json.encode(PlayedMatch.new(drawn, drafted.sheet()))
+    team.matches.push(json.decode_strict<PlayedMatch>(entry))
+    expect report.check(team).standings == drafted.after.standings
   }
 }
