@@ -1,22 +1,7 @@
 # Notes
 
 ## Open questions
-The spec is a short brief. These are the readings that the league should confirm.
-- **What is a fair share?** We take it as a percentage, set by the league, of the minutes that each
-  child was available. So a child who waited on the bench and was then injured, or whose match was
-  then abandoned, is still owed a share of the time that they waited.
-- **May a gap be filled between breaks?** "At the permitted breaks" and "always the right number of
-  players" conflict when a player has to come off between breaks, or a late child reaches a team
-  that is short. We keep the team full, and mark such a change in the plan.
-- **Does the daily limit apply only at tournaments?** We apply it on every day, so that forgetting
-  to mark a tournament can't overplay a child.
-- **Does extra time in one match excuse a shortfall in a later one?** We say no, since the promise
-  is about each match. Extra time only makes up for earlier shortfalls.
-- **Is a child short if no break let them on?** We say yes. One who arrives a minute after the last
-  break is owed a share of the rest, and one who must leave a minute before half-time may not be
-  picked at all. The league could excuse those minutes, or allow a change between breaks for them.
-- **May a fit player be rested between breaks, to keep the team full later?** We say no. So when the
-  daily limits leave almost nothing to spare, a team can end a few minutes short.
+None.
 
 ## Rules that must always hold
 1. A drafted lineup has the right number of players and exactly one goalkeeper when enough children
@@ -32,6 +17,17 @@ The spec is a short brief. These are the readings that the league should confirm
 9. A plan's own entry for "matches" is always accepted.
 
 ## Other rules
+- A fair share is a percentage, set by the league, of the minutes that each child was available. So a
+  child who waited on the bench and was then injured, or whose match was then abandoned, is still owed
+  a share of the time that they waited.
+- A child is short even if no break could have let them on. One who arrives a minute after the last
+  break is owed a share of the rest, and one who must leave a minute before half-time may not be picked.
+- Extra time in one match only makes up for earlier shortfalls, and doesn't excuse a later one.
+- The daily limit applies on every day, and not only at tournaments.
+- When a player has to come off between breaks, or a late child reaches a team that is short, the plan
+  fills the gap at once, and marks that change.
+- A fit player isn't rested between breaks to keep the team full later. So when the daily limits leave
+  almost nothing to spare, a team can end a few minutes short.
 - A plan's aims, from the most important: leave the fewest places empty; make no change between breaks;
   keep to the goal limit; give everyone who is owed time some; leave the least shortfall in this match;
   help those furthest behind; even out the season's shares of playing time and of time in goal.
