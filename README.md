@@ -105,15 +105,20 @@ Proved of every plan:
 - Making the plan's changes at their times, or following its team sheet, gives exactly those lineups.
   Each change names just who comes off, who comes on and any new keeper, and says rightly whether it's
   at a break.
+- Neither its match nor a played one has a time that the 8-hour limit refuses.
 - A plan is refused only if the checks on the season or the fixture find a mistake.
 
 Proved of every report:
 - A child's minutes for a day on the team are those minutes of play, in all of that day's matches, in
   which they were there and the team sheet had them on.
+- None of its matches has a time that the 8-hour limit refuses.
+- In any minute in which a child is counted as playing, exactly one is counted as in goal. That goes
+  for the minutes that a plan shows too.
 
 Proved of the parts. That the rest of a report is put together from them is only tested:
 - The minutes of play and the breaks are exactly those that the periods, the stoppages and an early end
   give, each once and in order.
+- The check on a match's times refuses just those more than 8 hours early, and names the earliest.
 - Replaying a team sheet gives each minute of play the players and the keeper that the sheet says.
 - A match has a line for each child on the team that day. It has their minutes available, played and in
   goal, none of which count time away. What's owed, credited, short and over a limit follows from those
@@ -124,7 +129,8 @@ Proved of the parts. That the rest of a report is put together from them is only
 Only tested, against a slow model on random seasons, with sheets that were planned and kept by hand:
 - Putting matches in order, refusing those that overlap, and carrying totals and shortfalls from one to
   the next.
-- That a team sheet is refused just when it can't be true, and that a plan's own sheet is accepted.
+- That a team sheet is refused just when it can't be true, that the first minute with its keeper away is
+  the one named, and that a plan's own entry for "matches" is accepted.
 
 Only tested, by examples:
 - Reading the file, printing and writing JSON, and refusing periods that overlap, play past midnight and unknown names.
