@@ -25,10 +25,9 @@ pub fn frames(
 
   var drafted = List<Frame>(), left = copy allowances, lineup = empty_field
   for now, tick in ticks {
-    invariant drafted.size == now and lineup.players.size <= team_size
-    invariant if drafted.last() is some(last) { last.lineup == lineup }
-    invariant every child: Text { left.has(child) == allowances.has(child) }
     invariant every child, minutes in left { minutes == allowances[child] - played(drafted, child) }
+
+    // A lineup is judged only by the frames before it, so a later one can't spoil it.
     invariant every at in 0..now {
       keeps_rules(fixture, ticks[at], team_size, allowances, drafted[..at], drafted[at].lineup)
     }

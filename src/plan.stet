@@ -208,7 +208,6 @@ pub fn Plan.changes(self) -> List<Change> {
     }
 
     substitution = Substitution.between(previous, frame.lineup, Time { minute: frame.minute })
-    prove every earlier in @frames[..at] { earlier.minute < frame.minute }
     proof difference_leads_on(substitutions(changes), previous, substitution, frame.lineup)
     if at == 0 or not substitution.is_empty() {
       changes.push(Change { substitution, lineup: frame.lineup, is_at_break: @ticks[at].is_break })

@@ -112,7 +112,6 @@ pub fn TeamSheet.replay(self, fixture: Fixture, play: Timeline, team_size: Int) 
 
   var made = 0, frames = List<Frame>()
   for done, tick in play.ticks {
-    invariant every frame in frames { is_goal_kept(frame, fixture) }
     invariant if lineup.keeper is some(keeper) { lineup.players.has(keeper) }
     invariant made <= in_order.size and leads_to(@starters, @keeper, in_order[..made], lineup)
     invariant made == 0

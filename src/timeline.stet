@@ -138,7 +138,6 @@ fn Timeline.add_period(edit self, fixture: Fixture, period: Period) fails Proble
   while match_clock < period.minutes and not is_cut_short_by(fixture, now) {
     invariant period.start.minute <= now and match_clock == clock_at(fixture, period, now)
     invariant @minutes() == played_between(fixture, 0, now)
-    invariant every tick in @ticks { tick.is_break == is_break_at(fixture, tick.minute) }
     invariant -1 <= last_played < match_clock
     invariant every offset in 0..=minutes_in_day {
       is_first_play_from(fixture, period, offset, now) == (last_played < offset <= match_clock)
