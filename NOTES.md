@@ -6,7 +6,8 @@ None.
 ## Rules that must always hold
 1. A drafted lineup has the right number of players and exactly one goalkeeper when enough children
    are available. When there are too few, everyone who can play does.
-2. No plan takes a child over their daily limit, or plays a child who is injured or absent.
+2. No plan takes a child over their daily limit, counting all of that day's played and planned matches,
+   or plays a child who is injured or absent.
 3. Stoppages count as nobody's playing time.
 4. Time spent injured or absent never counts against the coach.
 5. A plan takes off a child who could play on, or takes them out of goal, only at a permitted break.
@@ -14,7 +15,9 @@ None.
 7. No report or plan is made from a match that has a time more than 8 hours before its kickoff, other
    than the `00:00` that an injury or absence is from.
 8. In an accepted match, whenever any child is counted as playing, exactly one is counted as in goal.
-9. A plan's own entry for "matches" is always accepted.
+9. A plan's own entries for "matches" are always accepted, and `check` then shows the same minutes.
+10. By the aims below, in their order, a day's plan is never worse than planning and playing its matches
+    one at a time.
 
 ## Other rules
 - A fair share is a percentage, set by the league, of the minutes that each child was available. So a
@@ -28,16 +31,22 @@ None.
   fills the gap at once, and marks that change.
 - A fit player isn't rested between breaks to keep the team full later. So when the daily limits leave
   almost nothing to spare, a team can end a few minutes short.
-- A plan's aims, from the most important: leave the fewest places empty; make no change between breaks;
-  keep to the goal limit; give everyone who is owed time some; leave the least shortfall in this match;
-  help those furthest behind; even out the season's shares of playing time and of time in goal.
+- A plan's aims, from the most important: leave the fewest places empty; make the fewest changes between
+  breaks; keep to the goal limit in each match; give everyone who has a share of a match some of it;
+  leave the fewest credited minutes short of those shares, match by match; help those furthest behind;
+  even out the season's shares of playing time and of time in goal. Each is totalled over the planned
+  matches before the next is considered, and the last two go by how the children stand when the day ends.
+- In those aims, a share is the league's percentage of the child's available minutes, however little is
+  left of their limit. How far behind they are is what `check` would show.
+- Empty places are counted in each minute of play. All who move in the same minute make one change.
 - Minutes over the goal limit, and minutes behind, are weighed by their squares, so a plan spreads them.
 - So an old shortfall isn't made up by causing a new one, and a child whose stay or daily limit
   doesn't cover a whole spell between breaks is left short of it unless the team needs them.
 - The goal limit gives way to having a goalkeeper, and to changing only at breaks. The report says
   when it was passed.
 - A child is never owed more than what was left of their daily limit at the kickoff.
-- A plan looks at one match, and saves no minutes for later matches that day.
+- A plan saves minutes for the matches in `later` only by resting a child while another takes the place.
+  A team never plays short now to be full later.
 - A child who is injured or absent isn't playing, even if the team sheet has them on the field. If
   they return and were never taken off, they are playing again.
 - An injury belongs to one match. A child who is still hurt has to be listed in the next one too.
@@ -48,7 +57,12 @@ None.
 - A break that falls in a stoppage is taken when play resumes.
 - A match has to end by midnight. Matches can't overlap, and the next one has to follow all the rest.
   One that was called off takes up no time, so neither rule counts it.
+- So a match in `later` may kick off before `next` only if one of the two is called off. One on another
+  date is refused even if it's called off.
+- Of several mistakes in planned matches, one in `next` is named first, and then the earliest match's.
+  A wrong date is named before any other mistake in that match.
 - Of several times that are too long before the kickoff, the earliest is named. The limit covers every
-  `until`, even of time away from the start of the day. Only `plan` applies it to the next match.
+  `until`, even of time away from the start of the day. Only `plan` and `day` apply it to the
+  matches that they plan.
 - Names have to match exactly. An unknown name or field is refused.
 - The same season always gets the same plan.
