@@ -3,7 +3,7 @@ import cli
 import io
 import json
 import system
-import ./plan
+import ./day
 import ./print
 import ./problem { BadMatch }
 import ./report
@@ -32,7 +32,7 @@ fn run(command: Command) -> Text {
 
 fn plan_next(team: Season, options: PlanOptions) -> Text {
   fixture = team.next else fail NoNextMatch {}
-  drafted = plan.for_match(team, fixture)
+  drafted = day.for_matches(team, fixture, team.later).next()
   if not options.json { return print.match_plan(drafted, team.policy.team_size) }
 
   json.pretty(json.encode(PlayedMatch.new(fixture, drafted.sheet()))) + "\n"

@@ -1,6 +1,7 @@
 // These tests run the real main on a simulated machine.
 import server/scenarios { CommandResult, run_command }
 import ./helpers { four_children, match_on, played_by }
+import ./plan
 
 const example: [u8] = embed "../examples/season.json"
 
@@ -261,4 +262,38 @@ test "a damaged season is reported or refused, and never panics" (position: u16,
   team = season.read(input) catch _ { return }
   _ = print.season_report(report.check(team)) catch _ { return }
   _ = plan_next(team, PlanOptions { json: false }) catch _ { return }
+}
+
+// Ana, Ben and Cy, with a match of two halves from 10:00 to 10:25, and those later matches.
+fn morning_and(later: Str) -> Text {
+  halves = `[{"start": "10:00", "minutes": 10}, {"start": "10:15", "minutes": 10}]`
+  """
+    \{
+      "policy": \{"team_size": 2, "guarantee_percent": 50},
+      "children": [\{"name": "Ana"}, \{"name": "Ben"}, \{"name": "Cy"}],
+      "next": \{"date": "2027-03-06", "periods": {halves}},
+      "later": [{later}]
+    }
+    """
+}
+
+test "planning refuses a later match that is out of place, and check ignores it" with scenarios {
+  command = each("plan -", "plan --json -")
+  (later, message) = each(
+    (
+      `{"date": "2027-03-07", "periods": [{"start": "11:00", "minutes": 10}]}`,
+      "the match on 2027-03-07 at 11:00: it isn't on the same day as the next match",
+    ),
+    (
+      `{"date": "2027-03-06", "periods": [{"start": "12:00", "minutes": 10}]},`
+        + `{"date": "2027-03-06", "periods": [{"start": "10:20", "minutes": 10}]}`,
+      "the match on 2027-03-06 at 10:20: it starts before another planned match has ended",
+    ),
+  )
+  with_tool(() => {
+    expect run_command(command, input: morning_and(later))
+      == CommandResult { exit_code: 1, stderr: "fair-minutes: {message}\n" }
+    expect run_command("check -", input: morning_and(later))
+      == CommandResult { stdout: run_command("check -", input: morning_and("")).stdout }
+  })
 }

@@ -1,4 +1,4 @@
-// Drafts the substitutions for the season's next match.
+// Drafts the substitutions for one match.
 part proofs/plan
 
 import time
@@ -12,6 +12,7 @@ import ./report { MatchReport, Report }
 import ./season { Child, Season, played_on }
 import ./sheet { Substitution, TeamSheet, leads_to }
 import ./timeline { Tick }
+import ./upcoming { Upcoming }
 
 // There is a frame for each tick. `after` is the season if the plan is followed, so its last match
 // is the planned one.
@@ -29,6 +30,7 @@ pub type Plan {
 // A substitution, and the lineup that it makes.
 pub data Change { substitution: Substitution, lineup: Lineup, is_at_break: Bool }
 
+// Plans a match by itself, and saves no minutes for later ones.
 pub fn for_match(season: Season, fixture: Fixture) -> Plan fails BadMatch {
   // It refuses only a mistake in the records, and never because a plan is hard to make.
   claim if report.check(season) returns so_far
@@ -110,12 +112,14 @@ pub fn for_match(season: Season, fixture: Fixture) -> Plan fails BadMatch {
   }
 
   before = report.check(season)
-  play = timeline.of(fixture) catch problem { fail report.blame(fixture, problem) }
-  before.check_can_follow(season, fixture, play) catch problem {
-    fail report.blame(fixture, problem)
-  }
+  coming = upcoming.of(season, before, fixture)
+  nearest_to(proposal.make(season, before, fixture, coming.play.ticks), season, before, coming)
+}
 
-  wanted = proposal.make(season, before, fixture, play.ticks)
+// The plan that keeps the rules, and otherwise has the lineup that is wanted for each tick.
+pub fn nearest_to(wanted: [Lineup], season: Season, before: Report, coming: Upcoming) -> Plan {
+  fixture = coming.fixture
+  play = coming.play
   allowances = allowances_on(fixture.date, season, before)
   frames = draft.frames(fixture, play.ticks, season.policy.team_size, allowances, wanted)
   prove frames.size <= clock.minutes_in_day

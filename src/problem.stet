@@ -15,6 +15,8 @@ pub type Problem =
   | past_midnight
   | too_early(at: Time)
   | before_last_match_ended
+  | before_planned_match_ended
+  | on_another_day
   | not_on_team(child: Text)
   | outside_match(at: Time)  // A substitution is before the kickoff or after the end.
   | already_on(child: Text, at: Time)
@@ -31,6 +33,8 @@ pub Problem is Shown {
       :too_early(at) => "{at} is more than {max_hours_early} hours before the kickoff, "
         + "and times are on the 24-hour clock"
       :before_last_match_ended => "it starts before another recorded match has ended"
+      :before_planned_match_ended => "it starts before another planned match has ended"
+      :on_another_day => "it isn't on the same day as the next match"
       :not_on_team(child) => "{child} isn't on the team that day"
       :outside_match(at) => "the substitution at {at} isn't during the match"
       :already_on(child, at) => "{child} is already on the field at {at}"

@@ -68,7 +68,7 @@ pub spec fn Report.adds_up(self, children: [Child], matches: [PlayedMatch]) -> B
 }
 
 // A match that was called off comes before one that was played at its kickoff instead.
-fn place_in_season(fixture: Fixture) -> ((Int, Int), Int) {
+pub fn place_in_season(fixture: Fixture) -> ((Int, Int), Int) {
   (start_of(fixture), fixture.ended_at?.minute else minutes_in_day)
 }
 

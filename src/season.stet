@@ -13,6 +13,7 @@ pub data Season is Json {
   children: List<Child>,
   matches: List<PlayedMatch> = [],  // These may be in any order.
   next: Fixture? = none,            // The match to plan.
+  later: List<Fixture> = [],        // Those after it that day, in any order.
 }
   where every i in 0..children.size {
     every j in 0..i { children[i].name != children[j].name }

@@ -1,0 +1,40 @@
+// Checks the matches that are to be planned.
+import ./clock { start_of_day }
+import ./fixture { Fixture }
+import ./problem { BadMatch }
+import ./report { Report, blame, place_in_season }
+import ./season { Season }
+import ./timeline { Timeline }
+
+// A match that has passed the checks, and its minutes of play.
+pub type Upcoming { pub readonly fixture: Fixture, pub readonly play: Timeline }
+
+// `before` is the report of the season's played matches.
+pub fn of(season: Season, before: Report, fixture: Fixture) -> Upcoming fails BadMatch {
+  play = timeline.of(fixture) catch problem { fail blame(fixture, problem) }
+  before.check_can_follow(season, fixture, play) catch problem { fail blame(fixture, problem) }
+  Upcoming { fixture, play }
+}
+
+// Returns `next`, and then the later matches in order of kickoff.
+pub fn of_day(season: Season, before: Report, next: Fixture, later: [Fixture]) -> List<Upcoming>
+    fails BadMatch {
+  var matches = List<Upcoming>(), last_end = start_of_day
+  for fixture in [next] + later.sorted_by(place_in_season) {
+    if fixture.date != next.date { fail blame(fixture, :on_another_day) }
+    checked = of(season, before, fixture)
+
+    // A match that is called off ends at its kickoff, and is never in another's way.
+    if checked.play.end != fixture.kickoff() {
+      if fixture.kickoff().minute < last_end.minute {
+        fail blame(fixture, :before_planned_match_ended)
+      }
+
+      last_end = checked.play.end
+    }
+
+    matches.push(checked)
+  }
+
+  matches
+}
