@@ -1,7 +1,9 @@
 // These tests run the real main on a simulated machine.
+import time
 import server/scenarios { CommandResult, run_command }
 import ./helpers { four_children, match_on, played_by }
 import ./plan
+import ./season { PlayedMatch }
 
 const example: [u8] = embed "../examples/season.json"
 
@@ -90,9 +92,10 @@ test "a plan marks a change between breaks, and a team that is short" {
     .contains("10:05  Di    -         Cy   -   between breaks, 1 player short\n")
 }
 
-test "plan needs a next match" with scenarios {
+test "planning needs a next match" with scenarios {
+  command = each("plan -", "day -")
   with_tool(() => {
-    expect run_command("plan -", input: json.encode(four_children([]))) == CommandResult {
+    expect run_command(command, input: json.encode(four_children([]))) == CommandResult {
       exit_code: 1,
       stderr: "fair-minutes: the season has no \"next\" match to plan\n",
     }
@@ -262,6 +265,7 @@ test "a damaged season is reported or refused, and never panics" (position: u16,
   team = season.read(input) catch _ { return }
   _ = print.season_report(report.check(team)) catch _ { return }
   _ = plan_next(team, PlanOptions { json: false }) catch _ { return }
+  _ = plan_day(team, DayOptions { json: false }) catch _ { return }
 }
 
 // Ana, Ben and Cy, with a match of two halves from 10:00 to 10:25, and those later matches.
@@ -278,7 +282,7 @@ fn morning_and(later: Str) -> Text {
 }
 
 test "planning refuses a later match that is out of place, and check ignores it" with scenarios {
-  command = each("plan -", "plan --json -")
+  command = each("plan -", "plan --json -", "day -", "day --json -")
   (later, message) = each(
     (
       `{"date": "2027-03-07", "periods": [{"start": "11:00", "minutes": 10}]}`,
@@ -296,4 +300,106 @@ test "planning refuses a later match that is out of place, and check ignores it"
     expect run_command("check -", input: morning_and(later))
       == CommandResult { stdout: run_command("check -", input: morning_and("")).stdout }
   })
+}
+
+test "day shows each match, the day and the season, with no Left if there is no limit"
+    with scenarios {
+  input = """
+    \{
+      "policy": \{"team_size": 2, "guarantee_percent": 50, "goal_credit_percent": 0},
+      "children": [\{"name": "Ana", "daily_limit": 22}, \{"name": "Ben"}],
+      "next": \{
+        "date": "2027-03-06",
+        "periods": [\{"start": "10:00", "minutes": 10}, \{"start": "10:15", "minutes": 12}]
+      },
+      "later": [\{"date": "2027-03-06", "periods": [\{"start": "11:00", "minutes": 10}]}]
+    }
+    """
+  expected = """
+    Plan
+    Time   Goal  Outfield  Off  On
+    10:00  Ben   Ana       -    -
+    10:15  Ana   Ben       -    -
+
+    2027-03-06 10:00, 22 minutes of play
+    Child  Available  Played  In goal  Credited  Owed  Short
+    Ana           22      22       12        10    11      1
+    Ben           22      22       10        12    11      -
+
+    Plan
+    Time   Goal  Outfield  Off  On
+    11:00  Ben   -         -    -   1 player short
+
+    2027-03-06 11:00, 10 minutes of play
+    Child  Available  Played  In goal  Credited  Owed  Short
+    Ana           10       0        0         0     0      -
+    Ben           10      10       10         0     5      5
+
+    Day, if the plan is followed
+    Child  10:00  11:00  Total  Left
+    Ana       22      0     22     0
+    Ben       22     10     32     -
+
+    Season, if the plan is followed
+    Child  Available  Played  In goal  Credited  Behind
+    Ana           32      22       12        10       1
+    Ben           32      32       20        12       5
+
+    """
+  with_tool(() => {
+    expect run_command("day -", input) == CommandResult { stdout: expected }
+  })
+}
+
+test "with no later matches, day is plan with the day's table" with scenarios {
+  day_table = """
+    Day, if the plan is followed
+    Child  10:00  13:00  Total  Left
+    Ana       40     20     60     0
+    Ben       35     20     55     5
+    Cy        25     20     45    15
+    Di        40     20     60     0
+    Eli        5     40     45    15
+    Flo       15     40     55     5
+
+    """
+  with_tool(() => {
+    planned = run_command("plan -", input: example.utf8_lossy()).stdout
+    expect run_command("day -", input: example.utf8_lossy())
+      == CommandResult { stdout: planned.replace("Season,", "{day_table}\nSeason,") }
+  })
+}
+
+// Ana and Ben are already over the limit, and Di has left.
+test "the day's table has just that day's team and matches, with called-off ones in their place" {
+  called_off = `, "ended_at": "08:00"`
+  played = [
+    played_by("Ana", "Ben", 6, "13:00", called_off),
+    played_by("Ana", "Ben", 6, "09:00"),
+    played_by("Cy", "Di", 5),
+  ]
+  later = match_on(6, "10:00", called_off)
+  var team = four_children(
+    played,
+    `, "daily_limit": 30`,
+    ", \"next\": {match_on(6, "11:00")}, \"later\": [{later}]",
+  )
+  team.children[3].left = time.Date { year: 2027, month: 3, day: 5 }
+  expect plan_day(team, DayOptions { json: false }).contains("""
+    Day, if the plan is followed
+    Child  09:00  10:00  11:00  13:00  Total  Left
+    Ana       40      0      0      0     40     0
+    Ben       40      0      0      0     40     0
+    Cy         0      0     30      0     30     0
+
+    """)
+}
+
+test "a called-off next match keeps its place in the day, and plan still shows it alone" {
+  next = ", \"next\": {match_on(6, "11:00", `, "ended_at": "11:00"`)}"
+  team = four_children([], more: "{next}, \"later\": [{match_on(6, "10:00")}]")
+  entries = json.decode_strict<List<PlayedMatch>>(plan_day(team, DayOptions { json: true }))
+  expect entries.map(entry => "{entry.fixture.value.kickoff()}") == ["10:00", "11:00"]
+  expect plan_next(team, PlanOptions { json: false })
+    == plan_next(four_children([], more: next), PlanOptions { json: false })
 }

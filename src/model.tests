@@ -1,13 +1,17 @@
 // Plays whole seasons, drawn at random, and compares the library with a slow model that is written
 // from the rules and calls none of the library's functions.
+import json
 import random
 import ./clock { Time }
+import ./day
 import ./fixture { Arrival, Fixture, Period, TimeAway }
 import ./guarantee { Minutes, Policy }
 import ./plan
 import ./problem { BadMatch }
 import ./report { Line, MatchReport, Report, Standing }
-import ./samples { random_changing_team, random_fixture, random_sheet, random_slip, random_team }
+import ./samples {
+  random_changing_team, random_day, random_fixture, random_sheet, random_slip, random_team,
+}
 import ./season { Child, PlayedMatch, Season }
 import ./sheet { Substitution, TeamSheet }
 import ./tally { Tally }
@@ -305,6 +309,36 @@ test "a season kept by hand matches the model, and plans made from it keep the r
   }
 
   expect report.check(team) == expected
+}
+
+test "a day's plans keep the rules, and its entries give the same report as the model" (seed: u32) {
+  set_time_limit(120s)
+  var rng = random.new(seed), team = random_changing_team(edit rng), left = daily_limits(team)
+  var expected = Report {
+    matches: [],
+    standings: Map.of(team.children, child => (child.name, Standing {})),
+  }
+
+  fixtures = random_day(edit rng, team)
+  sheet = sheet_by_hand(edit rng, team, fixtures[0])
+  by_hand = read_sheet(team, fixtures[0], sheet) else panic("the sheet has no slips")
+  add_match(edit expected, team.policy, fixtures[0], by_hand, left)
+  for name, minutes in by_hand { left[name] = max(left[name] - minutes.played, 0) }
+  team.matches.push(PlayedMatch.new(fixtures[0], sheet))
+
+  planned = day.for_matches(team, fixtures[1], rng.sample(fixtures[2..], fixtures.size - 2))
+  entries = json.decode_strict<List<PlayedMatch>>(json.encode(planned.entries()))
+  expect entries.map(entry => entry.fixture.value) == fixtures[1..]
+  for entry in entries {
+    (fixture, written) = (entry.fixture.value, entry.sheet.value)
+    tallies = read_sheet(team, fixture, written) else panic("a plan's sheet has no slips")
+    add_match(edit expected, team.policy, fixture, tallies, left)
+    expect follow(team, fixture, written, edit left) == tallies.values()
+  }
+
+  team.matches += entries
+  expect report.check(team) == expected
+  expect planned.after() == expected and planned.matches == expected.matches
 }
 
 test "a sheet with a stray entry is refused just when it can't be true" (seed: u32) {

@@ -9,7 +9,7 @@ import ./lineup { Frame, Lineup, empty_field }
 import ./problem { BadMatch }
 import ./proposal
 import ./report { MatchReport, Report }
-import ./season { Child, Season, played_on }
+import ./season { Child, PlayedMatch, Season, played_on }
 import ./sheet { Substitution, TeamSheet, leads_to }
 import ./timeline { Tick }
 import ./upcoming { Upcoming }
@@ -17,6 +17,7 @@ import ./upcoming { Upcoming }
 // There is a frame for each tick. `after` is the season if the plan is followed, so its last match
 // is the planned one.
 pub type Plan {
+  pub readonly fixture: Fixture,
   pub readonly ticks: List<Tick>,
   pub readonly frames: List<Frame>,
   pub readonly before: Report,
@@ -138,7 +139,7 @@ pub fn nearest_to(wanted: [Lineup], season: Season, before: Report, coming: Upco
 
   var after = copy before
   after.add(season, fixture, play, frames)
-  Plan { ticks: play.ticks, frames, before, after }
+  Plan { fixture, ticks: play.ticks, frames, before, after }
 }
 
 // Whether a child is on the team, is there, and is still under their daily limit after the day's
@@ -263,3 +264,6 @@ pub fn Plan.sheet(self) -> TeamSheet {
     substitutions: changes[1..].map(change => change.substitution),
   }
 }
+
+// The plan as an entry for the season's matches.
+pub fn Plan.entry(self) -> PlayedMatch { PlayedMatch.new(@fixture, @sheet()) }

@@ -1,14 +1,25 @@
 // Lays out reports as plain text.
 import unicode
+import ./day { Day }
 import ./guarantee { Minutes }
 import ./plan { Change, Plan }
 import ./report { Line, MatchReport, Report }
+import ./season { Season }
 
 pub fn season_report(checked: Report) -> Text {
   (checked.matches.map(match_table) + [standings_table("Season", checked)]).join("\n")
 }
 
 pub fn match_plan(drafted: Plan, team_size: Int) -> Text {
+  [lineups_and_minutes(drafted, team_size), season_if_followed(drafted.after)].join("\n")
+}
+
+pub fn day_plan(planned: Day, team: Season) -> Text {
+  matches = planned.by_kickoff().map(drafted => lineups_and_minutes(drafted, team.policy.team_size))
+  (matches + [day_table(planned, team), season_if_followed(planned.after())]).join("\n")
+}
+
+fn lineups_and_minutes(drafted: Plan, team_size: Int) -> Text {
   var rows: List<List<Text>> = [["Time", "Goal", "Outfield", "Off", "On"]]
   for index, change in drafted.changes() {
     lineup = change.lineup
@@ -22,11 +33,7 @@ pub fn match_plan(drafted: Plan, team_size: Int) -> Text {
     ])
   }
 
-  [
-    "Plan\n{unicode.format_table(rows, [])}",
-    match_table(drafted.outcome()),
-    standings_table("Season, if the plan is followed", drafted.after),
-  ].join("\n")
+  "Plan\n{unicode.format_table(rows, [])}\n{match_table(drafted.outcome())}"
 }
 
 fn names(children: [Text]) -> Text {
@@ -72,6 +79,24 @@ fn limits_broken(line: Line) -> Text {
   }
 
   notes.join(", ")
+}
+
+fn day_table(planned: Day, team: Season) -> Text {
+  date = planned.next().fixture.date
+  kickoffs = planned.matches.map(outcome => "{outcome.kickoff}")
+  var rows: List<List<Text>> = [["Child"] + kickoffs + ["Total", "Left"]]
+  for child in team.squad(date) {
+    played = planned.matches.map(outcome => "{outcome.played_by(child.name)}")
+    total = planned.after().played_on(date, child.name)
+    left = child.limit_under(team.policy).map(limit => "{max(limit - total, 0)}") else "-"
+    rows.push([child.name] + played + ["{total}", left])
+  }
+
+  "Day, if the plan is followed\n{columns(rows)}"
+}
+
+fn season_if_followed(after: Report) -> Text {
+  standings_table("Season, if the plan is followed", after)
 }
 
 fn standings_table(title: Str, checked: Report) -> Text {

@@ -261,7 +261,7 @@ pub fn Report.played_on(self, date: time.Date, child: Str) -> Size {
   @matches.sum(each_match => if each_match.date == date { each_match.played_by(child) } else { 0 })
 }
 
-fn MatchReport.played_by(self, child: Str) -> Size {
+pub fn MatchReport.played_by(self, child: Str) -> Size {
   claim result == @total(child)
 
   @lines.sum(line => if line.child == child { line.tally.played } else { 0 })

@@ -29,7 +29,17 @@ pub fn random_team(edit rng: random.Rng) -> Season {
 
 // There are two matches a day, three hours apart. Periods start far enough apart for any stoppages.
 pub fn random_fixture(edit rng: random.Rng, team: Season, number: Int) -> Fixture {
-  kickoff = 600 + number % 2 * 180
+  random_fixture_at(edit rng, team, march(1 + number / 2), 600 + number % 2 * 180)
+}
+
+// Three or four matches on one day, in order.
+pub fn random_day(edit rng: random.Rng, team: Season) -> List<Fixture> {
+  List.filled_by(rng.between(3, 4), number => {
+    random_fixture_at(edit rng, team, march(2), 540 + number * 180)
+  })
+}
+
+fn random_fixture_at(edit rng: random.Rng, team: Season, date: time.Date, kickoff: Int) -> Fixture {
   periods = List.filled_by(rng.between(1, 3), period => {
     minutes = rng.below(21)
     breaks: List<clock.Length> = List.filled_by(rng.below(3), _ => rng.between(0, minutes))
@@ -37,7 +47,7 @@ pub fn random_fixture(edit rng: random.Rng, team: Season, number: Int) -> Fixtur
   })
 
   var fixture = Fixture {
-    date: march(1 + number / 2),
+    date,
     periods,
     running_clock: rng.chance(0.5),
     ended_at: if rng.chance(0.2) { Time { minute: kickoff + rng.below(100) } } else { none },
