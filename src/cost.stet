@@ -1,14 +1,14 @@
 // Says how bad a rota is for one child. A rota's cost is the sum over its children.
-import ./clock { Length }
+import ./clock { Length, minutes_in_day }
 import ./guarantee { Policy }
 import ./report { Standing }
 import ./tally { Tally }
 
-// What the planner knows about a child before the match.
-pub data Entrant { standing: Standing, allowance: Length, available: Size }
+// What the planner knows about a child before the first match. `available` is for each match.
+pub data Entrant { standing: Standing, allowance: Length, available: List<Size> }
 
-// The minutes that a rota gives a child. `missed` are those for which they won't be there, and
-// aren't among the `minutes`.
+// The minutes that a rota gives a child in one match. `missed` are those for which they won't be
+// there, and aren't among the `minutes`.
 pub data Duty { minutes: Int = 0, in_goal: Int = 0, missed: Int = 0, missed_in_goal: Int = 0 }
 
 // Costs are compared a field at a time, so each of these matters more than all those below it. A
@@ -16,29 +16,37 @@ pub data Duty { minutes: Int = 0, in_goal: Int = 0, missed: Int = 0, missed_in_g
 pub data Cost {
   gaps: i128 = 0,  // Minutes that the child can't play, which force a change between breaks.
   goal_gaps: i128 = 0,  // Those of them that may be in goal.
-  over_goal_limit: i128 = 0,  // Minutes over the limit, squared.
-  left_out: i128 = 0,  // 1 if the child is owed time and gets none at all.
-  shortfall: i128 = 0,  // In this match.
-  behind: i128 = 0,  // Over the season, after this match, squared.
+  over_goal_limit: i128 = 0,  // Minutes over the limit in each match, squared.
+  left_out: i128 = 0,  // Matches in which the child has a share, and gets no time at all.
+  shortfall: i128 = 0,  // From their share of each match.
+  behind: i128 = 0,  // Over the season, after the last match, squared.
   uneven_share: i128 = 0,  // Of playing time and of time in goal, over the season.
 }
 
 pub Cost is Ordered
 
-pub fn of(policy: Policy, entrant: Entrant, duty: Duty) -> Cost {
-  played = min(duty.minutes, entrant.allowance)
-  minutes = Tally { available: entrant.available, played, in_goal: min(duty.in_goal, played) }
-  after = entrant.standing.after(policy, minutes, entrant.allowance)
-  over_limit = duty.minutes - played
-  Cost {
-    gaps: duty.missed + over_limit,
-    goal_gaps: duty.missed_in_goal + min(duty.in_goal, over_limit),
-    over_goal_limit: square(policy.over_goal_limit(minutes.in_goal)),
-    left_out: if played == 0 and policy.owed(minutes, entrant.allowance) > 0 { 1 } else { 0 },
-    shortfall: policy.shortfall(minutes, entrant.allowance).units,
-    behind: square(after.behind.units),
-    uneven_share: uneven_share(after),
+// `duty_in` gives the child's duty in a match, by its position in the day.
+pub fn of(policy: Policy, entrant: Entrant, duty_in: fn(Int) -> Duty) -> Cost {
+  var cost = Cost {}, standing = entrant.standing, left = entrant.allowance
+  for at, available in entrant.available {
+    duty = duty_in(at)
+    played = min(duty.minutes, left)
+    minutes = Tally { available, played, in_goal: min(duty.in_goal, played) }
+    over_limit = duty.minutes - played
+    cost.gaps += duty.missed + over_limit
+    cost.goal_gaps += duty.missed_in_goal + min(duty.in_goal, over_limit)
+    cost.over_goal_limit += square(policy.over_goal_limit(minutes.in_goal))
+
+    // This isn't cut to what is left of the limit, or using that up early would pass for fairness.
+    share = policy.owed(minutes, minutes_in_day)
+    if played == 0 and share > 0 { cost.left_out += 1 }
+    cost.shortfall += max(share - policy.credited(minutes), 0).units
+
+    standing = standing.after(policy, minutes, left)
+    left -= played
   }
+
+  Cost { ..cost, behind: square(standing.behind.units), uneven_share: uneven_share(standing) }
 }
 
 // The sum of these is least when all children have the same share of their available time credited,

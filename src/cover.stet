@@ -1,4 +1,4 @@
-// Plans a match minute by minute, for when a rota leaves gaps. A rota only has whole spells, so it
+// Plans matches minute by minute, for when a rota leaves gaps. A rota only has whole spells, so it
 // can't tell who will cover for a child who comes off, or when a daily limit will run out.
 import random
 import ./cost { Cost, Duty, Entrant }
@@ -6,13 +6,13 @@ import ./guarantee { Policy }
 import ./rota { Role }
 
 // Minutes of play in which nobody arrives or leaves. Only the first may follow a break.
-pub data Stretch { minutes: Size, is_break: Bool, is_there: List<Bool> }
+pub data Stretch { in_match: Int, minutes: Size, is_break: Bool, is_there: List<Bool> }
 
 // Who is asked first to fill an empty place in one spell, and who to fill an empty goal. Each list
 // has every child once.
 data Queues { players: List<Int>, keepers: List<Int> }
 
-// Children and spells are known by their positions.
+// Children, matches and spells are known by their positions.
 type Cover {
   policy: Policy,
   entrants: List<Entrant>,
@@ -65,9 +65,12 @@ fn Cover.outcome(self) -> Outcome {
   @play((_, _) => {})
 }
 
-// Plays the match by its queues. `hold` is told each set of roles, and how many minutes it lasts.
+// Plays the matches by their queues. `hold` is told each set of roles, and how many minutes it
+// lasts.
 fn Cover.play(self, hold: fn([Role], Size)) -> Outcome {
-  var roles = List.filled(@entrants.size, Role.bench), duties = List.filled(@entrants.size, Duty {})
+  var roles = List.filled(@entrants.size, Role.bench)
+  var left = @entrants.map(entrant => entrant.allowance)
+  var duties = @entrants.map(entrant => entrant.available.map(_ => Duty {}))
   var outcome = Outcome {}, spell = -1
   for stretch in @stretches {
     if stretch.is_break {
@@ -78,7 +81,7 @@ fn Cover.play(self, hold: fn([Role], Size)) -> Outcome {
     var elapsed = 0
     while elapsed < stretch.minutes {
       is_changed = @fill_places(edit roles, @queues[spell], child => {
-        stretch.is_there[child] and duties[child].minutes < @entrants[child].allowance
+        stretch.is_there[child] and left[child] > 0
       })
 
       if is_changed and (elapsed > 0 or not stretch.is_break) {
@@ -88,13 +91,16 @@ fn Cover.play(self, hold: fn([Role], Size)) -> Outcome {
       var minutes = stretch.minutes - elapsed, empty = min(@policy.team_size, roles.size)
       for child, role in roles {
         if role == :bench { continue }
-        minutes = min(minutes, @entrants[child].allowance - duties[child].minutes)
+        minutes = min(minutes, left[child])
         empty -= 1
       }
 
       for child, role in roles {
-        if role != :bench { duties[child].minutes += minutes }
-        if role == :goal { duties[child].in_goal += minutes }
+        if role == :bench { continue }
+        left[child] -= minutes
+        edit duty = duties[child][stretch.in_match]
+        duty.minutes += minutes
+        if role == :goal { duty.in_goal += minutes }
       }
 
       outcome.empty_places += empty * minutes
@@ -103,8 +109,9 @@ fn Cover.play(self, hold: fn([Role], Size)) -> Outcome {
     }
   }
 
-  for child, duty in duties {
-    outcome.cost = outcome.cost.replacing(Cost {}, cost.of(@policy, @entrants[child], duty))
+  for child, entrant in @entrants {
+    outcome.cost =
+      outcome.cost.replacing(Cost {}, cost.of(@policy, entrant, at => duties[child][at]))
   }
 
   outcome

@@ -26,7 +26,7 @@ pub fn for_matches(season: Season, next: Fixture, later: [Fixture]) -> Day fails
 fn one_at_a_time(season: Season, before: Report, matches: [Upcoming]) -> List<Plan> {
   var plans = List<Plan>(), so_far = copy before
   for coming in matches {
-    wanted = proposal.make(season, so_far, coming.fixture, coming.play.ticks)
+    wanted = proposal.make(season, so_far, [coming])[0]
     drafted = plan.nearest_to(wanted, season, so_far, coming)
     so_far = drafted.after
     plans.push(drafted)

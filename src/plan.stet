@@ -114,7 +114,7 @@ pub fn for_match(season: Season, fixture: Fixture) -> Plan fails BadMatch {
 
   before = report.check(season)
   coming = upcoming.of(season, before, fixture)
-  nearest_to(proposal.make(season, before, fixture, coming.play.ticks), season, before, coming)
+  nearest_to(proposal.make(season, before, [coming])[0], season, before, coming)
 }
 
 // The plan that keeps the rules, and otherwise has the lineup that is wanted for each tick.

@@ -1,4 +1,4 @@
-// Chooses the lineups to ask for in a match.
+// Chooses the lineups to ask for in one match, or in several on the same day.
 import ./cost { Entrant }
 import ./cover { Stretch }
 import ./fixture { Fixture }
@@ -7,38 +7,59 @@ import ./report { Report }
 import ./rota { Role, Spell }
 import ./season { Season }
 import ./timeline { Tick }
+import ./upcoming { Upcoming }
 
-// Returns a lineup for each tick.
-pub fn make(season: Season, before: Report, fixture: Fixture, ticks: [Tick]) -> List<Lineup> {
+// Returns a lineup for each tick of each match.
+pub fn make(season: Season, before: Report, matches: [Upcoming]) -> List<List<Lineup>> {
   policy = season.policy
-  squad = season.squad(fixture.date).sorted_by(child => -before.standings[child.name].behind)
+  date = matches[0].fixture.date
+  squad = season.squad(date).sorted_by(child => -before.standings[child.name].behind)
   names = squad.map(child => child.name)
   entrants = squad.map(child => {
     Entrant {
       standing: before.standings[child.name],
-      allowance: before.allowance(policy, child, fixture.date),
-      available: minutes_available(child.name, fixture, ticks),
+      allowance: before.allowance(policy, child, date),
+      available: matches.map(
+        coming => minutes_available(child.name, coming.fixture, coming.play.ticks)
+      ),
     }
   })
 
-  spells = split_at_breaks(ticks).map(part => {
-    present: List<Size> = names.map(child => minutes_available(child, fixture, part))
-    Spell { minutes: part.size, present }
-  })
+  by_spell = rota.choose(policy, entrants, spells_of(names, matches))
+  by_minute = cover.choose(policy, entrants, stretches_of(names, matches), by_spell)
+  var by_match = List<List<Lineup>>(), start = 0
+  for coming in matches {
+    end = start + coming.play.ticks.size
+    by_match.push(by_minute[start..end].map(roles => lineup_of(names, roles)))
+    start = end
+  }
 
-  by_spell = rota.choose(policy, entrants, spells)
-  by_minute = cover.choose(policy, entrants, stretches_of(names, fixture, ticks), by_spell)
-  by_minute.map(roles => lineup_of(names, roles))
+  by_match
 }
 
-fn stretches_of(names: [Text], fixture: Fixture, ticks: [Tick]) -> List<Stretch> {
+fn spells_of(names: [Text], matches: [Upcoming]) -> List<Spell> {
+  var spells = List<Spell>()
+  for in_match, coming in matches {
+    for part in split_at_breaks(coming.play.ticks) {
+      present: List<Size> = names.map(child => minutes_available(child, coming.fixture, part))
+      spells.push(Spell { in_match, minutes: part.size, present })
+    }
+  }
+
+  spells
+}
+
+// Each match begins with a break, so no stretch runs on into the next.
+fn stretches_of(names: [Text], matches: [Upcoming]) -> List<Stretch> {
   var stretches = List<Stretch>()
-  for tick in ticks {
-    is_there = names.map(child => fixture.is_available(child, tick.minute))
-    if not tick.is_break and edit stretches.last() is some(last) and last.is_there == is_there {
-      last.minutes += 1
-    } else {
-      stretches.push(Stretch { minutes: 1, is_break: tick.is_break, is_there })
+  for in_match, coming in matches {
+    for tick in coming.play.ticks {
+      is_there = names.map(child => coming.fixture.is_available(child, tick.minute))
+      if not tick.is_break and edit stretches.last() is some(last) and last.is_there == is_there {
+        last.minutes += 1
+      } else {
+        stretches.push(Stretch { in_match, minutes: 1, is_break: tick.is_break, is_there })
+      }
     }
   }
 

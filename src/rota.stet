@@ -8,15 +8,15 @@ import ./guarantee { Policy }
 pub type Role = bench | outfield | goal
 
 // `present` is how many of the spell's minutes each child is available for.
-pub data Spell { minutes: Size, present: List<Size> }
+pub data Spell { in_match: Int, minutes: Size, present: List<Size> }
 
-// Children and spells are known by their positions.
+// Children, matches and spells are known by their positions.
 type Rota {
   policy: Policy,
   entrants: List<Entrant>,
   spells: List<Spell>,
-  roles: List<List<Role>>,  // By spell, and then by child.
-  duties: List<Duty>,
+  roles: List<List<Role>>,   // By spell, and then by child.
+  duties: List<List<Duty>>,  // By child, and then by match.
   costs: List<Cost>,
   total: Cost,
 }
@@ -33,7 +33,7 @@ pub fn choose(policy: Policy, entrants: [Entrant], spells: [Spell]) -> List<List
 }
 
 fn Rota.all_on_bench(policy: Policy, entrants: [Entrant], spells: [Spell]) -> Rota {
-  costs = entrants.map(entrant => cost.of(policy, entrant, Duty {}))
+  costs = entrants.map(entrant => cost.of(policy, entrant, _ => Duty {}))
   var total = Cost {}
   for each_cost in costs { total = total.replacing(Cost {}, each_cost) }
   Rota {
@@ -41,7 +41,7 @@ fn Rota.all_on_bench(policy: Policy, entrants: [Entrant], spells: [Spell]) -> Ro
     entrants,
     spells,
     roles: spells.map(_ => List.filled(entrants.size, Role.bench)),
-    duties: List.filled(entrants.size, Duty {}),
+    duties: entrants.map(entrant => entrant.available.map(_ => Duty {})),
     costs,
     total,
   }
@@ -63,7 +63,10 @@ fn Rota.total_if(self, spell: Int, child: Int, role: Role) -> Cost {
 }
 
 fn Rota.cost_if(self, spell: Int, child: Int, role: Role) -> Cost {
-  cost.of(@policy, @entrants[child], @duty_if(spell, child, role))
+  changed = @duty_if(spell, child, role)
+  cost.of(@policy, @entrants[child], at => {
+    if at == @spells[spell].in_match { changed } else { @duties[child][at] }
+  })
 }
 
 fn Rota.duty_if(self, spell: Int, child: Int, role: Role) -> Duty {
@@ -72,7 +75,7 @@ fn Rota.duty_if(self, spell: Int, child: Int, role: Role) -> Duty {
   goal_change = one_if(role == :goal) - one_if(before == :goal)
   present = @spells[spell].present[child]
   missed = @spells[spell].minutes - present
-  duty = @duties[child]
+  duty = @duties[child][@spells[spell].in_match]
   Duty {
     minutes: duty.minutes + playing_change * present,
     in_goal: duty.in_goal + goal_change * present,
@@ -86,9 +89,9 @@ fn one_if(condition: Bool) -> Int {
 }
 
 fn Rota.assign(edit self, spell: Int, child: Int, role: Role) {
-  @duties[child] = @duty_if(spell, child, role)
+  @duties[child][@spells[spell].in_match] = @duty_if(spell, child, role)
   @roles[spell][child] = role
-  new_cost = cost.of(@policy, @entrants[child], @duties[child])
+  new_cost = cost.of(@policy, @entrants[child], at => @duties[child][at])
   @total = @total.replacing(@costs[child], new_cost)
   @costs[child] = new_cost
 }

@@ -10,11 +10,12 @@ data Given { there: Text = "xxxx", behind: Int = 0, allowance: Int = 40 }
 fn rota_for(policy: Policy, children: [Given]) -> List<Text> {
   entrants = children.map(child => {
     standing = Standing { behind: guarantee.Minutes.units(child.behind * 100) }
-    Entrant { standing, allowance: child.allowance, available: child.there.count("x") * 10 }
+    Entrant { standing, allowance: child.allowance, available: [child.there.count("x") * 10] }
   })
 
   spells = List.filled_by(children[0].there.size, spell => {
     Spell {
+      in_match: 0,
       minutes: 10,
       present: children.map(child => if child.there[spell] == 'x' { 10 } else { 0 }),
     }
@@ -75,7 +76,7 @@ fn small_rota(edit rng: random.Rng) -> Rota {
     minutes = rng.between(8, 14)
     present: List<Size> =
       List.filled_by(children, _ => if rng.chance(0.8) { minutes } else { rng.below(minutes) })
-    Spell { minutes, present }
+    Spell { in_match: 0, minutes, present }
   })
 
   entrants = List.filled_by(children, child => {
@@ -84,7 +85,7 @@ fn small_rota(edit rng: random.Rng) -> Rota {
     Entrant {
       standing: Standing { behind },
       allowance,
-      available: spells.sum(spell => spell.present[child]),
+      available: [spells.sum(spell => spell.present[child])],
     }
   })
 
