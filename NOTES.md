@@ -1,7 +1,11 @@
 # Notes
 
 ## Open questions
-None.
+- Should an earlier match be kept full before a later one, when the limits can't fill the whole day?
+  "A team never plays short now to be full later" is read minute by minute: nobody who could play is
+  rested while a place is empty. The aims only total the empty places, so a plan may use up the other
+  children's limits and end an early match short. With four children, two a side, a limit of 20 and two
+  40-minute matches, the first ends a player short for 10 minutes, and one child gets 10 of the second.
 
 ## Rules that must always hold
 1. A drafted lineup has the right number of players and exactly one goalkeeper when enough children
@@ -46,7 +50,6 @@ None.
   when it was passed.
 - A child is never owed more than what was left of their daily limit at the kickoff.
 - A plan saves minutes for the matches in `later` only by resting a child while another takes the place.
-  A team never plays short now to be full later.
 - A child who is injured or absent isn't playing, even if the team sheet has them on the field. If
   they return and were never taken off, they are playing again.
 - An injury belongs to one match. A child who is still hurt has to be listed in the next one too.

@@ -25,6 +25,11 @@ pub data Cost {
 
 pub Cost is Ordered
 
+// How far a whole plan misses the aims. These are compared in order, as a Cost's fields are.
+pub data Outcome { empty_places: Int = 0, changes_between_breaks: Int = 0, cost: Cost = Cost {} }
+
+pub Outcome is Ordered
+
 // `duty_in` gives the child's duty in a match, by its position in the day.
 pub fn of(policy: Policy, entrant: Entrant, duty_in: fn(Int) -> Duty) -> Cost {
   var cost = Cost {}, standing = entrant.standing, left = entrant.allowance

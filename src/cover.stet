@@ -1,7 +1,7 @@
 // Plans matches minute by minute, for when a rota leaves gaps. A rota only has whole spells, so it
 // can't tell who will cover for a child who comes off, or when a daily limit will run out.
 import random
-import ./cost { Cost, Duty, Entrant }
+import ./cost { Cost, Duty, Entrant, Outcome }
 import ./guarantee { Policy }
 import ./rota { Role }
 
@@ -19,11 +19,6 @@ type Cover {
   stretches: List<Stretch>,
   queues: List<Queues>,
 }
-
-// These are compared in order, as a Cost's fields are.
-data Outcome { empty_places: Int = 0, changes_between_breaks: Int = 0, cost: Cost = Cost {} }
-
-Outcome is Ordered
 
 // Two children trade places in one of a spell's queues, or in both.
 data Swap { spell: Int, one: Int, other: Int, in_players: Bool = true, in_keepers: Bool = true }

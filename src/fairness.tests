@@ -1,30 +1,34 @@
-// Compares plans for small matches with every plan that a coach could make by the rules. The aims
+// Compares plans for small days with every plan that a coach could make by the rules. The aims
 // are written from NOTES.md, and nothing here calls the planner's own cost or its search.
 import random
 import time
 import ./clock { Length, Time }
+import ./day
 import ./fixture { Arrival, Fixture, Period, TimeAway }
 import ./guarantee { Policy }
 import ./helpers { two_halves }
 import ./model { daily_limits, is_there, minutes_of_play, sheet_by_hand }
-import ./plan
+import ./plan { Plan }
 import ./report { Standing }
 import ./samples { random_fixture }
 import ./season { Child, PlayedMatch, Season }
 
-// A child before the match.
+// A child before the first planned match.
 data Player {
   name: Text,
   standing: Standing,
   allowance: Int,
-  is_there: List<Bool>,  // For each minute of play.
+  is_there: List<Bool>,  // For each minute of play that day.
+  available: List<Int>,  // For each match.
 }
 
-// How far a coach has got through a match. Children are known by their positions.
+// How far a coach has got through a day of up to three matches. Children are known by their
+// positions.
 data Progress {
   minutes: Int = 0,
-  played: [Int; 4] = [0; 4],
-  in_goal: [Int; 4] = [0; 4],
+  today: [Int; 4] = [0; 4],
+  played: [[Int; 4]; 3] = [[0; 4]; 3],  // By match, and then by child.
+  in_goal: [[Int; 4]; 3] = [[0; 4]; 3],
   is_on: [Bool; 4] = [false; 4],
   keeper: Int? = none,
   empty_places: Int = 0,
@@ -44,62 +48,114 @@ data Misses {
 
 Misses is Ordered
 
-fn SmallMatch.misses(self, end: Progress) -> Misses {
+// `ended` is how many matches are over. The last two aims only count once they all are.
+fn SmallDay.misses(self, end: Progress, ended: Int) -> Misses {
   policy = @team.policy
   Progress { minutes, empty_places, changes_between_breaks, .. } = end
   var misses = Misses { empty_places, changes_between_breaks }
   for child, player in @players {
-    Player { standing, allowance, .. } = player
-    available = player.is_there.count(is_present => is_present)
-    (played, in_goal) = (end.played[child], end.in_goal[child])
-    owed = min(available * policy.guarantee_percent, allowance * 100)
-    credited = (played - in_goal) * 100 + in_goal * policy.goal_credit_percent
-    misses.too_long_in_goal += max(in_goal - (policy.goal_limit else minutes), 0).pow(2)
-    if owed > 0 and played == 0 { misses.left_out += 1 }
-    misses.shortfall += max(owed - credited, 0)
-    misses.behind += max(standing.behind.units + owed - credited, 0).pow(2)
-    squares =
-      (standing.credited.units + credited).pow(2) + ((standing.in_goal + in_goal) * 100).pow(2)
-    misses.uneven += squares / max(standing.available + available, 1)
+    standing = player.standing
+    var left = player.allowance, behind = standing.behind.units
+    var all_credited = standing.credited.units, all_in_goal: Int = standing.in_goal
+    for at in 0..ended {
+      (played, in_goal) = (end.played[at][child], end.in_goal[at][child])
+      share = player.available[at] * policy.guarantee_percent
+      credited = (played - in_goal) * 100 + in_goal * policy.goal_credit_percent
+      misses.too_long_in_goal += max(in_goal - (policy.goal_limit else minutes), 0).pow(2)
+      if share > 0 and played == 0 { misses.left_out += 1 }
+      misses.shortfall += max(share - credited, 0)
+      behind = max(behind + min(share, left * 100) - credited, 0)
+      left -= played
+      all_credited += credited
+      all_in_goal += in_goal
+    }
+
+    if ended < @fixtures.size { continue }
+    misses.behind += behind.pow(2)
+    squares = all_credited.pow(2) + (all_in_goal * 100).pow(2)
+    misses.uneven += squares / max(standing.available + player.available.sum(), 1)
   }
 
   misses
 }
 
-// `is_break` is for each minute of play.
-data SmallMatch { team: Season, fixture: Fixture, is_break: List<Bool>, players: List<Player> }
+// `in_match` and `is_break` are for each minute of play.
+data SmallDay {
+  team: Season,
+  fixtures: List<Fixture>,
+  in_match: List<Int>,
+  is_break: List<Bool>,
+  players: List<Player>,
+}
 
 // Three or four children, after a morning match that was kept by hand.
-fn small_match(seed: u32) -> SmallMatch {
+fn small_match(seed: u32) -> SmallDay {
   var rng = random.new(seed), team = small_team(edit rng)
   morning = random_fixture(edit rng, team, 0)
   team.matches.push(PlayedMatch.new(morning, sheet_by_hand(edit rng, team, morning)))
-  SmallMatch.new(team, small_fixture(edit rng, team, morning.date))
+  SmallDay.new(team, [small_fixture(edit rng, team, morning.date)])
 }
 
 // The daily limits add up to little more than the minutes that the team needs.
-fn tight_match(seed: u32) -> SmallMatch {
+fn tight_match(seed: u32) -> SmallDay {
   var rng = random.new(seed), team = small_team(edit rng)
   fixture = small_fixture(edit rng, team, time.Date { year: 2027, month: 3, day: 6 })
   share = fixture.periods[0].minutes * team.policy.team_size / team.children.size
   for edit child in team.children { child.daily_limit = rng.between(share / 2, share * 2) }
-  SmallMatch.new(team, fixture)
+  SmallDay.new(team, [fixture])
 }
 
-// The team's earlier matches are all on the fixture's day.
-fn SmallMatch.new(take team: Season, take fixture: Fixture) -> SmallMatch {
-  minutes = minutes_of_play(fixture)
-  is_break = List.filled_by(minutes.size, at => at == 0 or minutes[at].1 != minutes[at - 1].1)
+// Two or three short matches, after one that was kept by hand, that morning or a day before. Most
+// daily limits are near the minutes that the team needs, on either side.
+fn small_day(seed: u32) -> SmallDay {
+  var rng = random.new(seed), team = small_team(edit rng)
+  earlier = random_fixture(edit rng, team, 0)
+  team.matches.push(PlayedMatch.new(earlier, sheet_by_hand(edit rng, team, earlier)))
+  is_same_day = rng.chance(0.3)
+  date = if is_same_day { earlier.date } else { time.Date { ..earlier.date, day: 6 } }
+  matches = rng.between(2, 3)
+  fixtures = List.filled_by(matches, at => {
+    spells = rng.between(1, if matches == 2 and at == 0 { 3 } else { 2 })
+    fixture_at(edit rng, team, date, (13 + at) * 60, spells)
+  })
+
+  needed = fixtures.sum(fixture => fixture.periods[0].minutes) * team.policy.team_size
+  share = needed / team.children.size
+  standings = report.check(team).standings
+  for edit child in team.children {
+    used = if is_same_day { standings[child.name].played } else { 0 }
+    if rng.chance(0.8) { child.daily_limit = used + rng.between(share / 2, share * 2) }
+  }
+
+  SmallDay.new(team, fixtures)
+}
+
+// The team has played one match at most.
+fn SmallDay.new(take team: Season, take fixtures: List<Fixture>) -> SmallDay {
+  var in_match = List<Int>(), is_break = List<Bool>()
+  for index, fixture in fixtures {
+    minutes = minutes_of_play(fixture)
+    in_match.grow_by(minutes.size, index)
+    is_break += List.filled_by(minutes.size, at => at == 0 or minutes[at].1 != minutes[at - 1].1)
+  }
+
+  has_played_today = team.matches.any(played => played.fixture.value.date == fixtures[0].date)
   players = report.check(team).standings.map((name, standing) => {
+    by_match = fixtures.map(fixture => {
+      minutes_of_play(fixture).map(((minute, _)) => is_there(fixture, name, minute))
+    })
+
+    used = if has_played_today { standing.played } else { 0 }
     Player {
       name,
       standing,
-      allowance: max(daily_limits(team)[name] - standing.played, 0),
-      is_there: minutes.map(((minute, _)) => is_there(fixture, name, minute)),
+      allowance: max(daily_limits(team)[name] - used, 0),
+      is_there: by_match.flat_map(minutes => minutes),
+      available: by_match.map(minutes => Int(minutes.count(is_present => is_present))),
     }
   })
 
-  SmallMatch { team, fixture, is_break, players }
+  SmallDay { team, fixtures, in_match, is_break, players }
 }
 
 fn small_team(edit rng: random.Rng) -> Season {
@@ -120,11 +176,21 @@ fn small_team(edit rng: random.Rng) -> Season {
   Season { policy, children }
 }
 
-// It has two to four spells of unequal length, and any child may be late, injured or absent.
 fn small_fixture(edit rng: random.Rng, team: Season, date: time.Date) -> Fixture {
-  kickoff = 13 * 60
+  spells = rng.between(2, 4)
+  fixture_at(edit rng, team, date, 13 * 60, spells)
+}
+
+// Its spells are of unequal length, and any child may be late, injured or absent.
+fn fixture_at(
+  edit rng: random.Rng,
+  team: Season,
+  date: time.Date,
+  kickoff: Int,
+  spells: Int,
+) -> Fixture {
   var minutes = 0, breaks = List<Length>()
-  for _ in 0..rng.between(2, 4) {
+  for _ in 0..spells {
     breaks.push(minutes)
     minutes += rng.between(4, 14)
   }
@@ -149,21 +215,24 @@ fn small_fixture(edit rng: random.Rng, team: Season, date: time.Date) -> Fixture
 }
 
 // Tries every team and keeper that the rules allow in the next minute, and goes on from each.
-fn SmallMatch.find_best(self, now: Progress, edit best: Misses) {
+fn SmallDay.find_best(self, now: Progress, edit best: Misses) {
   if (now.empty_places, now.changes_between_breaks)
       > (best.empty_places, best.changes_between_breaks) {
     return
   }
 
   if now.minutes == @is_break.size {
-    best = min(best, @misses(now))
+    best = min(best, @misses(now, @fixtures.size))
     return
   }
+
+  ended = @in_match[now.minutes]
+  if ended > 0 and @is_break[now.minutes] and @misses(now, ended) > best { return }
 
   // Between breaks, those who can play on do, and so does the keeper.
   var is_ready = [false; 4], must_stay = [false; 4]
   for child, player in @players {
-    is_ready[child] = player.is_there[now.minutes] and now.played[child] < player.allowance
+    is_ready[child] = player.is_there[now.minutes] and now.today[child] < player.allowance
     must_stay[child] = is_ready[child] and now.is_on[child] and not @is_break[now.minutes]
   }
 
@@ -186,34 +255,51 @@ fn is_within(part: [Bool; 4], whole: [Bool; 4]) -> Bool {
   [0, 1, 2, 3].all(child => whole[child] or not part[child])
 }
 
-fn SmallMatch.after_minute(self, now: Progress, is_on: [Bool; 4], keeper: Int?) -> Progress {
+fn SmallDay.after_minute(self, now: Progress, is_on: [Bool; 4], keeper: Int?) -> Progress {
   var after = Progress { ..now, minutes: now.minutes + 1, is_on, keeper }
   after.empty_places += @team.policy.team_size - is_on.count(on => on)
   if is_on != now.is_on and not @is_break[now.minutes] { after.changes_between_breaks += 1 }
+  at = @in_match[now.minutes]
   for child, on in is_on {
-    if on { after.played[child] += 1 }
+    if not on { continue }
+    after.today[child] += 1
+    after.played[at][child] += 1
   }
 
-  if keeper is some(child) { after.in_goal[child] += 1 }
+  if keeper is some(child) { after.in_goal[at][child] += 1 }
   after
 }
 
-fn SmallMatch.planned_misses(self) -> Misses {
+fn SmallDay.plans(self) -> List<Plan> { day.for_matches(@team, @fixtures[0], @fixtures[1..]).plans }
+
+// Plans each match by itself, and records it as played before going on.
+fn SmallDay.plans_one_at_a_time(self) -> List<Plan> {
+  var team = copy @team, plans = List<Plan>()
+  for fixture in @fixtures {
+    drafted = plan.for_match(team, fixture)
+    team.matches.push(drafted.entry())
+    plans.push(drafted)
+  }
+
+  plans
+}
+
+fn SmallDay.misses_of(self, plans: [Plan]) -> Misses {
   var now = Progress {}
-  for frame in plan.for_match(@team, @fixture).frames {
+  for frame in plans.flat_map(drafted => drafted.frames) {
     var is_on = [false; 4]
     for child, player in @players { is_on[child] = frame.lineup.players.has(player.name) }
     keeper = @players.find_where(player => player.name == frame.lineup.keeper)
     now = @after_minute(now, is_on, keeper)
   }
 
-  @misses(now)
+  @misses(now, @fixtures.size)
 }
 
-fn expect_best_plan(small: SmallMatch) {
+fn expect_best_plan(small: SmallDay) {
   var best = Misses { empty_places: Int.max_value(), changes_between_breaks: 0 }
   small.find_best(Progress {}, edit best)
-  expect small.planned_misses() == best
+  expect small.misses_of(small.plans()) == best
 }
 
 // The search isn't sure to find the best, so these are fixed samples, and not generated.
@@ -229,6 +315,18 @@ test "that holds for 500 in which daily limits run out" {
 
 test "that holds when a child's daily limit runs out at a break, and leaves the team short" {
   expect_best_plan(small_match(each(785, 2211, 5137, 8769, 8837, 9090)))
+}
+
+test "a day's plan is never worse than planning and playing its matches one at a time" (seed: u32) {
+  set_time_limit(120s)
+  small = small_day(seed)
+  expect small.misses_of(small.plans()) <= small.misses_of(small.plans_one_at_a_time())
+}
+
+test "with no later matches, a day's plan is the match's own" (seed: u32) {
+  set_time_limit(120s)
+  small = each(small_match(seed), tight_match(seed))
+  expect small.plans() == small.plans_one_at_a_time()
 }
 
 // Each child's minutes when a coach picks a full team at random at each break, and replaces those

@@ -403,3 +403,25 @@ test "a called-off next match keeps its place in the day, and plan still shows i
   expect plan_next(team, PlanOptions { json: false })
     == plan_next(four_children([], more: next), PlanOptions { json: false })
 }
+
+// Each is a season with one best plan for its day, and what a command prints for it.
+const cases = embed "cases/"
+
+fn case_file(wanted: Str) -> Text {
+  (_, contents) = cases.first_where(((name, _)) => name == wanted) else panic("the file is there")
+  contents.utf8_lossy()
+}
+
+test "a day's matches are planned together" with scenarios {
+  (command, input, output) = each(
+    ("day -", "rest_first.json", "rest_first.day.txt"),
+    ("plan -", "rest_first.json", "rest_first.plan.txt"),
+    ("day -", "three_matches.json", "three_matches.day.txt"),
+    ("day -", "after_a_match.json", "after_a_match.day.txt"),
+    ("day --json -", "own_limits.json", "own_limits.day_json.txt"),
+  )
+  with_tool(() => {
+    expect run_command(command, input: case_file(input))
+      == CommandResult { stdout: case_file(output) }
+  })
+}

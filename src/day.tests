@@ -1,0 +1,68 @@
+import json
+import ./guarantee { Policy }
+import ./helpers { four_children, match_on }
+import ./season { Child }
+import ./sheet { TeamSheet }
+
+fn fixture_on(day: Int, start: Str, more: Str = "") -> Fixture {
+  json.decode_strict<Fixture>(match_on(day, start, more))
+}
+
+fn minutes_played(drafted: Plan) -> List<Int> {
+  drafted.outcome().lines.map(line => Int(line.tally.played))
+}
+
+// One at a time, the two would play all of the first three matches, and none of the fourth.
+test "children who are behind still get their share of the day's last match" {
+  set_time_limit(120s)
+  names = List.filled_by(10, number => "child {number}")
+  var team = Season {
+    policy: Policy { team_size: 7, guarantee_percent: 50, daily_limit: 120 },
+    children: names.map(name => Child { name }),
+  }
+
+  for day in 1..=3 {
+    starters = names.first_items(8).filter(name => name != names[day])
+    sheet = TeamSheet { starters, keeper: starters[day] }
+    team.matches.push(PlayedMatch.new(fixture_on(day, "10:00"), sheet))
+  }
+
+  later = ["10:00", "11:00", "12:00"].map(start => fixture_on(6, start))
+  planned = for_matches(team, fixture_on(6, "09:00"), later)
+  for drafted in planned.plans {
+    expect minutes_played(drafted).sum() == 7 * 40
+    expect minutes_played(drafted).all(minutes => minutes >= 20)
+  }
+
+  expect names[8..].all(name => planned.after().standings[name].played == 120)
+}
+
+test "children are rested in one match to keep the team full in the next" {
+  team = four_children([], `, "daily_limit": 40`)
+  later = fixture_on(6, "11:00", `, "absences": [{"child": "Cy"}, {"child": "Di"}]`)
+  expect for_matches(team, fixture_on(6, "10:00"), [later]).plans.map(minutes_played)
+    == [[0, 0, 40, 40], [40, 40, 0, 0]]
+}
+
+// Resting Ana for half of the first match would leave as few places empty, and nobody out.
+test "a child isn't rested unless another takes the place" {
+  var team = four_children([])
+  team.children = [Child { name: "Ana", daily_limit: 40 }, Child { name: "Ben" }]
+  planned = for_matches(team, fixture_on(6, "10:00"), [fixture_on(6, "11:00")])
+  expect planned.plans.map(minutes_played) == [[40, 40], [0, 40]]
+}
+
+// The first match could be full, but then all four would miss the second.
+test "when the limits can't fill the day, a place that's empty early counts as one that's empty late" {
+  team = four_children([], `, "daily_limit": 20`)
+  planned = for_matches(team, fixture_on(6, "10:00"), [fixture_on(6, "11:00")])
+  expect planned.plans.map(drafted => minutes_played(drafted).sorted())
+    == [[10, 20, 20, 20], [0, 0, 0, 10]]
+}
+
+test "a day with nobody on the team has empty plans" {
+  team = Season { ..four_children([]), children: [] }
+  planned = for_matches(team, fixture_on(6, "10:00"), [fixture_on(6, "11:00")])
+  expect planned.entries().map(entry => entry.sheet.value)
+    == List.filled(2, TeamSheet { starters: [] })
+}
