@@ -15,9 +15,11 @@ data Queues { players: List<Int>, keepers: List<Int> }
 // Children, matches and spells are known by their positions.
 type Cover {
   policy: Policy,
+  matches: Size,
   entrants: List<Entrant>,
   stretches: List<Stretch>,
   queues: List<Queues>,
+  is_split: Bool = false,  // Whether every stretch begins a spell, and not just one after a break.
 }
 
 // Two children trade places in one of a spell's queues, or in both.
@@ -33,14 +35,19 @@ const effort = 500_000_000
 // Returns each child's role in each minute. `rota` has their roles in each spell.
 pub fn choose(
   policy: Policy,
+  matches: Size,
   entrants: [Entrant],
   stretches: [Stretch],
   rota: [List<Role>],
 ) -> List<List<Role>> {
-  var cover = Cover { policy, entrants, stretches, queues: rota.map(Queues.of) }
+  var cover = Cover { policy, matches, entrants, stretches, queues: rota.map(Queues.of) }
   outcome = cover.outcome()
   if entrants.size > 0 and (outcome.empty_places > 0 or outcome.changes_between_breaks > 0) {
     cover = search(cover)
+    if matches > 1 {
+      cover.split_queues()
+      cover = search(cover)
+    }
   }
 
   var by_minute = List<List<Role>>()
@@ -56,6 +63,19 @@ fn Queues.of(roles: [Role]) -> Queues {
   }
 }
 
+// Makes each stretch a spell of its own, without changing the plan. A queue always prefers the same
+// one of two children, but it may be best to start with one, and later call on the other first.
+fn Cover.split_queues(edit self) {
+  var queues = List<Queues>(), spell = -1
+  for stretch in @stretches {
+    if stretch.is_break { spell += 1 }
+    queues.push(@queues[spell])
+  }
+
+  @queues = queues
+  @is_split = true
+}
+
 fn Cover.outcome(self) -> Outcome {
   @play((_, _) => {})
 }
@@ -65,11 +85,11 @@ fn Cover.outcome(self) -> Outcome {
 fn Cover.play(self, hold: fn([Role], Size)) -> Outcome {
   var roles = List.filled(@entrants.size, Role.bench)
   var left = @entrants.map(entrant => entrant.allowance)
-  var duties = @entrants.map(entrant => entrant.available.map(_ => Duty {}))
+  var duties = List.filled_by(@matches, _ => List.filled(@entrants.size, Duty {}))
   var outcome = Outcome {}, spell = -1
   for stretch in @stretches {
+    if stretch.is_break or @is_split { spell += 1 }
     if stretch.is_break {
-      spell += 1
       for edit role in roles { role = :bench }
     }
 
@@ -93,7 +113,7 @@ fn Cover.play(self, hold: fn([Role], Size)) -> Outcome {
       for child, role in roles {
         if role == :bench { continue }
         left[child] -= minutes
-        edit duty = duties[child][stretch.in_match]
+        edit duty = duties[stretch.in_match][child]
         duty.minutes += minutes
         if role == :goal { duty.in_goal += minutes }
       }
@@ -106,7 +126,7 @@ fn Cover.play(self, hold: fn([Role], Size)) -> Outcome {
 
   for child, entrant in @entrants {
     outcome.cost =
-      outcome.cost.replacing(Cost {}, cost.of(@policy, entrant, at => duties[child][at]))
+      outcome.cost.replacing(Cost {}, cost.of(@policy, entrant, at => duties[at][child]))
   }
 
   outcome
@@ -156,7 +176,10 @@ fn search(take first: Cover) -> Cover {
   steps_per_try = children * (best.stretches.size + children)
   tries = min(tries_per_role * children * best.queues.size, effort / restarts / steps_per_try)
   best.improve(tries, edit rng)
-  for _ in 0..restarts {
+
+  // A day's matches are also planned one at a time, so the more it has, the less is spent here.
+  steps_per_restart = max(tries * steps_per_try, 1)
+  for _ in 0..min(restarts, effort / best.matches / steps_per_restart) {
     var trial = copy best
     for _ in 0..spells_per_restart {
       edit queues = trial.queues[rng.below(trial.queues.size)]

@@ -317,6 +317,21 @@ test "that holds when a child's daily limit runs out at a break, and leaves the 
   expect_best_plan(small_match(each(785, 2211, 5137, 8769, 8837, 9090)))
 }
 
+test "a day's plan meets the aims as well as any can, for 300 small days" {
+  set_time_limit(240s)
+  for seed in 0..300 { expect_best_plan(small_day(u32(seed))) }
+}
+
+test "that holds for days whose best plan takes many restarts to find" {
+  set_time_limit(120s)
+  expect_best_plan(small_day(each(686, 699, 3043)))
+}
+
+test "that holds for days whose best plan needs more than one queue between two breaks" {
+  set_time_limit(120s)
+  expect_best_plan(small_day(each(568, 842, 1034, 1732, 1841)))
+}
+
 test "a day's plan is never worse than planning and playing its matches one at a time" (seed: u32) {
   set_time_limit(120s)
   small = small_day(seed)

@@ -26,7 +26,7 @@ pub fn make(season: Season, before: Report, matches: [Upcoming]) -> List<List<Li
   })
 
   by_spell = rota.choose(policy, entrants, spells_of(names, matches))
-  by_minute = cover.choose(policy, entrants, stretches_of(names, matches), by_spell)
+  by_minute = cover.choose(policy, matches.size, entrants, stretches_of(names, matches), by_spell)
   var by_match = List<List<Lineup>>(), start = 0
   for coming in matches {
     end = start + coming.play.ticks.size

@@ -12,7 +12,10 @@ fn search(take first: Rota, effort: Size) -> Rota {
   if best.spells.is_empty() or best.entrants.is_empty() { return best }
 
   best.improve(edit steps_left)
-  for _ in 0..restarts {
+
+  // Daily limits tie each match to every other, so a day has more such traps.
+  matches = best.entrants[0].available.size
+  for _ in 0..restarts * matches * matches {
     if steps_left <= 0 { break }
     var trial = copy best
     for _ in 0..exchanges_per_restart {
