@@ -11,6 +11,7 @@ import ./proposal
 import ./report { MatchReport, Report }
 import ./season { Child, PlayedMatch, Season, played_on }
 import ./sheet { Substitution, TeamSheet, leads_to }
+import ./tally
 import ./timeline { Tick }
 import ./upcoming { Upcoming }
 
@@ -46,38 +47,10 @@ pub fn for_match(season: Season, fixture: Fixture) -> Plan fails BadMatch {
       and every played in season.matches { played.fixture.value.has_plausible_times() }
   }
 
-  // It starts from the season's own report, and the minutes that it shows are those of its lineups.
+  // It starts from the season's own report, and keeps every rule of a plan.
   claim if succeeds { identical(result.before, report.check(season)) }
-  claim if succeeds {
-    result.after.matches.last() is some(planned)
-      and planned.counts(season.squad(fixture.date), fixture, result.frames)
-  }
-
-  // No minute of play goes without a lineup.
-  claim if succeeds {
-    result.frames.map(frame => Int(frame.minute)) == timeline.minutes_of_play(fixture)
-  }
-
+  claim if succeeds { result.fixture == fixture and result.keeps_rules(season) }
   claim if succeeds { result.ticks == timeline.of(fixture).ticks }
-
-  // Every lineup is legal, is for a minute when play isn't stopped, and has only children who are
-  // there.
-  claim if succeeds {
-    every frame in result.frames {
-      draft.is_legal(frame.lineup, season.policy.team_size)
-        and not fixture.has_stoppage_at(frame.minute)
-        and every name in frame.lineup.players { fixture.is_there(name, frame.minute) }
-    }
-  }
-
-  // Only children who are on the team that day are picked.
-  claim if succeeds {
-    every frame in result.frames {
-      every name in frame.lineup.players {
-        any child in season.children { child.name == name and child.is_on_team(fixture.date) }
-      }
-    }
-  }
 
   // With the day's earlier matches, no child who is picked goes over a daily limit.
   claim if succeeds {
@@ -89,29 +62,6 @@ pub fn for_match(season: Season, fixture: Fixture) -> Plan fails BadMatch {
     }
   }
 
-  // The team is never short while a child who could play is on the bench.
-  claim if succeeds {
-    every at, frame in result.frames {
-      frame.lineup.players.size == season.policy.team_size or every child in season.children {
-        frame.lineup.players.has(child.name)
-          or not can_play(season, fixture, child, result.frames[..at], frame.minute)
-      }
-    }
-  }
-
-  // Between breaks, a child who could play on stays on, and stays in goal if they were there.
-  claim if succeeds {
-    every at, frame in result.frames {
-      every child in season.children {
-        if at > 0
-            and not timeline.is_break_at(fixture, frame.minute)
-            and can_play(season, fixture, child, result.frames[..at], frame.minute) {
-          keeps_place(child.name, result.frames[at - 1].lineup, frame.lineup)
-        }
-      }
-    }
-  }
-
   before = report.check(season)
   coming = upcoming.of(season, before, fixture)
   nearest_to(proposal.make(season, before, [coming])[0], season, before, coming)
@@ -119,6 +69,21 @@ pub fn for_match(season: Season, fixture: Fixture) -> Plan fails BadMatch {
 
 // The plan that keeps the rules, and otherwise has the lineup that is wanted for each tick.
 pub fn nearest_to(wanted: [Lineup], season: Season, before: Report, coming: Upcoming) -> Plan {
+  claim result.fixture == coming.fixture and result.ticks == coming.play.ticks
+  claim identical(result.before, before)
+  claim result.keeps_rules(season)
+
+  // The next plan of the day will count these minutes against the limits.
+  claim every child in season.children {
+    if child.is_on_team(coming.fixture.date) {
+      result.after.total_on(coming.fixture.date, child.name)
+        == before.total_on(coming.fixture.date, child.name)
+          + draft.played(result.frames, child.name)
+    } else {
+      draft.played(result.frames, child.name) == 0
+    }
+  }
+
   fixture = coming.fixture
   play = coming.play
   allowances = allowances_on(fixture.date, season, before)
@@ -126,7 +91,7 @@ pub fn nearest_to(wanted: [Lineup], season: Season, before: Report, coming: Upco
   prove frames.size <= clock.minutes_in_day
   prove every at in 0..frames.size {
     every child in season.children {
-      can_play(season, fixture, child, frames[..at], frames[at].minute)
+      can_play(season, before, fixture, child, frames[..at], frames[at].minute)
         == draft.can_play(fixture, play.ticks[at], allowances, frames[..at], child.name)
     }
   }
@@ -139,19 +104,109 @@ pub fn nearest_to(wanted: [Lineup], season: Season, before: Report, coming: Upco
 
   var after = copy before
   after.add(season, fixture, play, frames)
+  spec added = after.matches[after.matches.size - 1]
+  prove every child in season.children {
+    tally.played_in(frames, fixture, child.name) == draft.played(frames, child.name)
+  } by {
+    all_picked_minutes_count(frames, fixture, child.name)
+  }
+
+  prove every child in season.children {
+    if child.is_on_team(fixture.date) {
+      added.total(child.name) == draft.played(frames, child.name)
+    }
+  } by {
+    report.one_line_each(added, season, fixture, frames, child)
+  }
+
   Plan { fixture, ticks: play.ticks, frames, before, after }
 }
 
+// What must hold of a plan, whether its match is planned alone or with others.
+pub spec fn Plan.keeps_rules(self, season: Season) -> Bool {
+  @covers_match()
+    and @shows_own_minutes(season)
+    and @has_legal_lineups(season)
+    and @keeps_daily_limits(season)
+    and @is_full_when_possible(season)
+    and @waits_for_breaks(season)
+}
+
+// No minute of play goes without a lineup, and the breaks are the fixture's.
+spec fn Plan.covers_match(self) -> Bool {
+  @fixture.has_plausible_times()
+    and @frames.map(frame => Int(frame.minute)) == timeline.minutes_of_play(@fixture)
+    and every tick in @ticks { tick.is_break == timeline.is_break_at(@fixture, tick.minute) }
+}
+
+// The minutes that it shows are those of its lineups.
+spec fn Plan.shows_own_minutes(self, season: Season) -> Bool {
+  @after.matches.last() is some(planned)
+    and planned.counts(
+      season.children.filter(child => child.is_on_team(@fixture.date)),
+      @fixture,
+      @frames,
+    )
+}
+
+// Every lineup is legal, is for a minute when play isn't stopped, and has only children who are on
+// the team that day and are there.
+spec fn Plan.has_legal_lineups(self, season: Season) -> Bool {
+  every frame in @frames {
+    draft.is_legal(frame.lineup, season.policy.team_size)
+      and not @fixture.has_stoppage_at(frame.minute)
+      and every name in frame.lineup.players {
+        @fixture.is_there(name, frame.minute) and any child in season.children {
+          child.name == name and child.is_on_team(@fixture.date)
+        }
+      }
+  }
+}
+
+// With the day's earlier matches, no child who is picked goes over a daily limit.
+spec fn Plan.keeps_daily_limits(self, season: Season) -> Bool {
+  every child in season.children {
+    if child.limit_under(season.policy) is some(limit) {
+      planned = draft.played(@frames, child.name)
+      planned == 0 or planned + @before.total_on(@fixture.date, child.name) <= limit
+    }
+  }
+}
+
+// The team is never short while a child who could play is on the bench.
+spec fn Plan.is_full_when_possible(self, season: Season) -> Bool {
+  every at, frame in @frames {
+    frame.lineup.players.size == season.policy.team_size or every child in season.children {
+      frame.lineup.players.has(child.name)
+        or not can_play(season, @before, @fixture, child, @frames[..at], frame.minute)
+    }
+  }
+}
+
+// Between breaks, a child who could play on stays on, and stays in goal if they were there.
+spec fn Plan.waits_for_breaks(self, season: Season) -> Bool {
+  every at, frame in @frames {
+    every child in season.children {
+      if at > 0
+          and not timeline.is_break_at(@fixture, frame.minute)
+          and can_play(season, @before, @fixture, child, @frames[..at], frame.minute) {
+        keeps_place(child.name, @frames[at - 1].lineup, frame.lineup)
+      }
+    }
+  }
+}
+
 // Whether a child is on the team, is there, and is still under their daily limit after the day's
-// other matches and this one's frames so far.
+// earlier matches and this one's frames so far.
 spec fn can_play(
   season: Season,
+  before: Report,
   fixture: Fixture,
   child: Child,
   so_far: [Frame],
   minute: Int,
 ) -> Bool {
-  today = played_on(season.matches, fixture.date, child.name) + draft.played(so_far, child.name)
+  today = before.total_on(fixture.date, child.name) + draft.played(so_far, child.name)
   child.is_on_team(fixture.date)
     and fixture.is_there(child.name, minute)
     and if child.limit_under(season.policy) is some(limit) { today < limit }

@@ -272,6 +272,6 @@ pub spec fn Report.total_on(self, date: time.Date, child: Str) -> Int {
   @matches.sum(each_match => if each_match.date == date { each_match.total(child) } else { 0 })
 }
 
-spec fn MatchReport.total(self, child: Str) -> Int {
+pub spec fn MatchReport.total(self, child: Str) -> Int {
   @lines.sum(line => if line.child == child { line.tally.played } else { 0 })
 }

@@ -8,6 +8,12 @@ import ./timeline { Timeline }
 
 // A match that has passed the checks, and its minutes of play.
 pub type Upcoming { pub readonly fixture: Fixture, pub readonly play: Timeline }
+  claim @fixture.has_plausible_times()
+  claim @play.minutes() == timeline.minutes_of_play(@fixture) and timeline.is_in_order(@play.ticks)
+  claim every tick in @play.ticks {
+    not @fixture.has_stoppage_at(tick.minute)
+      and tick.is_break == timeline.is_break_at(@fixture, tick.minute)
+  }
 
 // `before` is the report of the season's played matches.
 pub fn of(season: Season, before: Report, fixture: Fixture) -> Upcoming fails BadMatch {

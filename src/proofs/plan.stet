@@ -1,5 +1,13 @@
-// Why a plan's substitutions give its lineups.
+// Why a plan's minutes and substitutions are those of its lineups.
 part of plan
+
+proof fn all_picked_minutes_count(frames: [Frame], fixture: Fixture, child: Text) {
+  require every frame in frames {
+    if frame.lineup.players.has(child) { fixture.is_there(child, frame.minute) }
+  }
+
+  claim tally.played_in(frames, fixture, child) == draft.played(frames, child)
+}
 
 proof fn difference_leads_on(
   made: [Substitution],

@@ -8,7 +8,7 @@ proof fn frames_count_as_sheet(played: PlayedMatch, frames: [Frame], child: Text
 }
 
 // No two children have the same name, so a child's total comes from their own line alone.
-proof fn one_line_each(
+pub proof fn one_line_each(
   added: MatchReport,
   season: Season,
   fixture: Fixture,
