@@ -1,12 +1,14 @@
 // Plans the next match together with the day's later ones.
+import time
 import ./cost { Cost, Duty, Entrant, Outcome }
+import ./draft
 import ./fixture { Fixture }
 import ./lineup { Lineup }
 import ./plan { Plan }
 import ./problem { BadMatch }
 import ./proposal
 import ./report { MatchReport, Report, place_in_season }
-import ./season { PlayedMatch, Season }
+import ./season { PlayedMatch, Season, played_on }
 import ./upcoming { Upcoming }
 
 pub type Day {
@@ -19,6 +21,26 @@ pub type Day {
 
 // `later` may be in any order.
 pub fn for_matches(season: Season, next: Fixture, later: [Fixture]) -> Day fails BadMatch {
+  // It refuses only a mistake in the records, and never because a plan is hard to make.
+  claim if report.check(season) returns so_far
+      and upcoming.of_day(season, so_far, next, later) succeeds {
+    succeeds
+  }
+
+  claim if succeeds {
+    every played in season.matches { played.fixture.value.has_plausible_times() }
+  }
+
+  // Each match has one plan, which keeps every rule, counting the plans before it.
+  claim if succeeds {
+    upcoming.is_whole_day(result.plans.map(drafted => drafted.fixture), next, later)
+  }
+
+  claim if succeeds { keep_rules_in_turn(season, next.date, result.plans) }
+
+  // No child who is picked ends the day over a daily limit.
+  claim if succeeds { keep_daily_limits(season, next.date, result.plans) }
+
   before = report.check(season)
   matches = upcoming.of_day(season, before, next, later)
   var plans = one_at_a_time(season, before, matches)
@@ -32,11 +54,44 @@ pub fn for_matches(season: Season, next: Fixture, later: [Fixture]) -> Day fails
   Day { plans, matches: played_or_planned(season, before, plans) }
 }
 
-fn one_at_a_time(season: Season, before: Report, matches: [Upcoming]) -> List<Plan> {
+spec fn keep_rules_in_turn(season: Season, date: time.Date, plans: [Plan]) -> Bool {
+  every at, drafted in plans {
+    drafted.fixture.date == date
+      and drafted.keeps_rules(season)
+      and counts_day(drafted.before, season, date, plans[..at])
+      and counts_day(drafted.after, season, date, plans[..at + 1])
+  }
+}
+
+// The report has each child's minutes from that day's team sheets, and from those plans.
+spec fn counts_day(so_far: Report, season: Season, date: time.Date, plans: [Plan]) -> Bool {
+  every child in season.children {
+    if child.is_on_team(date) {
+      so_far.total_on(date, child.name)
+        == played_on(season.matches, date, child.name) + minutes_planned(plans, child.name)
+    }
+  }
+}
+
+spec fn keep_daily_limits(season: Season, date: time.Date, plans: [Plan]) -> Bool {
+  every child in season.children {
+    if child.limit_under(season.policy) is some(limit) {
+      planned = minutes_planned(plans, child.name)
+      planned == 0 or planned + played_on(season.matches, date, child.name) <= limit
+    }
+  }
+}
+
+spec fn minutes_planned(plans: [Plan], child: Text) -> Int {
+  plans.sum(drafted => draft.played(drafted.frames, child))
+}
+
+// These two are inline so that their caller is the one to prove what `in_turn` requires.
+inline fn one_at_a_time(season: Season, before: Report, matches: [Upcoming]) -> List<Plan> {
   in_turn(season, before, matches, (at, so_far) => proposal.make(season, so_far, [matches[at]])[0])
 }
 
-fn together(season: Season, before: Report, matches: [Upcoming]) -> List<Plan> {
+inline fn together(season: Season, before: Report, matches: [Upcoming]) -> List<Plan> {
   wanted = proposal.make(season, before, matches)
   in_turn(season, before, matches, (at, _) => wanted[at])
 }
@@ -48,8 +103,21 @@ fn in_turn(
   matches: [Upcoming],
   wanted_in: fn(Int, Report) -> List<Lineup>,
 ) -> List<Plan> {
+  proved require matches.size > 0 and before.adds_up(season.children, season.matches)
+  proved require every coming in matches { coming.fixture.date == matches[0].fixture.date }
+  claim result.map(drafted => drafted.fixture) == matches.map(coming => coming.fixture)
+  claim keep_rules_in_turn(season, matches[0].fixture.date, result)
+  claim keep_daily_limits(season, matches[0].fixture.date, result)
+
+  spec date = matches[0].fixture.date
   var plans = List<Plan>(), so_far = copy before
   for at, coming in matches {
+    invariant plans.size == at
+      and every done, made in plans { made.fixture == matches[done].fixture }
+    invariant counts_day(so_far, season, date, plans)
+    invariant keep_rules_in_turn(season, date, plans)
+    invariant keep_daily_limits(season, date, plans)
+
     drafted = plan.nearest_to(wanted_in(at, so_far), season, so_far, coming)
     so_far = drafted.after
     plans.push(drafted)

@@ -17,6 +17,8 @@ pub type Upcoming { pub readonly fixture: Fixture, pub readonly play: Timeline }
 
 // `before` is the report of the season's played matches.
 pub fn of(season: Season, before: Report, fixture: Fixture) -> Upcoming fails BadMatch {
+  claim if succeeds { result.fixture == fixture }
+
   play = timeline.of(fixture) catch problem { fail blame(fixture, problem) }
   before.check_can_follow(season, fixture, play) catch problem { fail blame(fixture, problem) }
   Upcoming { fixture, play }
@@ -25,8 +27,17 @@ pub fn of(season: Season, before: Report, fixture: Fixture) -> Upcoming fails Ba
 // Returns `next`, and then the later matches in order of kickoff.
 pub fn of_day(season: Season, before: Report, next: Fixture, later: [Fixture]) -> List<Upcoming>
     fails BadMatch {
+  claim if succeeds {
+    is_whole_day(result.map(coming => coming.fixture), next, later)
+      and every coming in result { coming.fixture.date == next.date }
+  }
+
+  in_order = [next] + later.sorted_by(place_in_season)
   var matches = List<Upcoming>(), last_end = start_of_day
-  for fixture in [next] + later.sorted_by(place_in_season) {
+  for done, fixture in in_order {
+    invariant matches.map(coming => coming.fixture) == in_order[..done]
+    invariant every coming in matches { coming.fixture.date == next.date }
+
     if fixture.date != next.date { fail blame(fixture, :on_another_day) }
     checked = of(season, before, fixture)
 
@@ -43,4 +54,9 @@ pub fn of_day(season: Season, before: Report, next: Fixture, later: [Fixture]) -
   }
 
   matches
+}
+
+// The next match is first, and each of the later ones follows once.
+pub spec fn is_whole_day(fixtures: [Fixture], next: Fixture, later: [Fixture]) -> Bool {
+  fixtures.size > 0 and fixtures[0] == next and is_permutation(fixtures[1..], later)
 }
