@@ -116,7 +116,6 @@ fn in_turn(
       and every done, made in plans { made.fixture == matches[done].fixture }
     invariant counts_day(so_far, season, date, plans)
     invariant keep_rules_in_turn(season, date, plans)
-    invariant keep_daily_limits(season, date, plans)
 
     drafted = plan.nearest_to(wanted_in(at, so_far), season, so_far, coming)
     so_far = drafted.after

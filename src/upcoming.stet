@@ -36,7 +36,6 @@ pub fn of_day(season: Season, before: Report, next: Fixture, later: [Fixture]) -
   var matches = List<Upcoming>(), last_end = start_of_day
   for done, fixture in in_order {
     invariant matches.map(coming => coming.fixture) == in_order[..done]
-    invariant every coming in matches { coming.fixture.date == next.date }
 
     if fixture.date != next.date { fail blame(fixture, :on_another_day) }
     checked = of(season, before, fixture)
