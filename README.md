@@ -1,8 +1,8 @@
 # Fair Playing Minutes
 
 A library, and a small command, for youth soccer coaches. It checks each child's playing time against
-the league's guarantee, and drafts the next match's substitutions so that the children who are
-furthest behind catch up.
+the league's guarantee, and drafts the substitutions for the next match, or for a whole tournament day,
+so that the children who are furthest behind catch up.
 
 ## The command
 
@@ -11,6 +11,8 @@ furthest behind catch up.
     out/fair-minutes check examples/season.json        # minutes and shortfalls
     out/fair-minutes plan examples/season.json         # the next match's substitutions
     out/fair-minutes plan --json examples/season.json  # the same, as an entry for "matches"
+    out/fair-minutes day examples/season.json          # those of the day's later matches too
+    out/fair-minutes day --json examples/season.json   # the same, as a list of entries
 
 A plan begins like this, and goes on to show each child's minutes if it's followed:
 
@@ -19,6 +21,15 @@ A plan begins like this, and goes on to show each child's minutes if it's follow
     13:10  Flo   Ana, Ben, Eli  -         -
     13:25  Flo   Cy, Di, Eli    Ana, Ben  Cy, Di
     13:35  Cy    Di, Eli, Flo   -         -
+
+The next match and any `later` ones are planned together, so that a child's daily limit isn't spent
+before a match that needs it. `plan` shows the next match's part of that plan. `day` shows every match's,
+in order of kickoff, and then the minutes played in each of that day's matches, with what is left of
+each child's limit:
+
+    Day, if the plan is followed
+    Child  09:00  10:00  11:00  Total  Left
+    Ana       20      0     10     30     0
 
 A child is **owed** the league's percentage of the minutes that they were **available**, and is
 **credited** with the minutes that they played, with time in goal counted as the league says. They are
@@ -41,7 +52,7 @@ and lengths are whole minutes. A field marked ? may be left out.
 | `goal_limit`? | The most minutes that a child should be in goal in one match |
 | `daily_limit`? | The most minutes that a child may play in one day |
 | **children** | A list of `{name, daily_limit?, joined?, left?}`. Of two daily limits, the lower applies |
-| **next**?, and each of **matches**? | |
+| **next**?, and each of **later**? and **matches**? | |
 | `date` | Such as `2027-03-06` |
 | `periods` | A list of `{start, minutes, breaks?}`. A plan may change players at the start of a period, and at each of `breaks`, which are minutes into it |
 | `stoppages`? | A list of `{from, until}`. A stoppage makes its period finish later |
@@ -52,6 +63,9 @@ and lengths are whole minutes. A field marked ? may be left out.
 | **matches** only | |
 | `starters`, `keeper` | Who started, and which of them was in goal |
 | `substitutions`? | A list of `{at, off?, on?, keeper?}`. `off` and `on` are lists of names |
+
+`later` lists the matches after `next`, in any order. Planning refuses one that's on another date, or
+that starts before `next` or an earlier one of them has ended. `check` ignores `next` and `later`.
 
 A match is refused if its `ended_at`, or a time in a stoppage, an arrival, an injury or an absence, is
 more than 8 hours before its kickoff, as `1:40` would be if it were typed for `13:40`. For something
@@ -68,6 +82,7 @@ Every module in src/ but main.stet is the library, and does no input or output. 
 can call it like this:
 
 ```stet
+import ./day
 import ./guarantee { Minutes }
 import ./plan { Change }
 import ./report
@@ -79,34 +94,36 @@ pub fn minutes_behind(season_json: [u8], child: Str) -> Minutes? {
 
 pub fn next_changes(season_json: [u8]) -> List<Change>? {
   team = season.read(season_json)
-  plan.for_match(team, try team.next).changes()
+  day.for_matches(team, try team.next, team.later).next().changes()
 }
 ```
 
 It isn't a package, so another project can't get it with `stet add`, and has to copy those modules.
 
-A `Season` can also be built directly. `season.read` fails with a `json.Error`, and `report.check` and
-`plan.for_match` with a `problem.BadMatch`.
+`day.for_matches` gives a plan for each match, and `plan.for_match` plans one match by itself.
+A `Season` can also be built directly. `season.read` fails with a `json.Error`, and `report.check`,
+`day.for_matches` and `plan.for_match` with a `problem.BadMatch`.
 
 ## What's proved, and what's tested
 
 Each proof starts from a `Season` that has been read, and covers the calls that return. That the library
 never panics is only tested.
 
-Proved of every plan:
+Proved of every plan, for a match by itself or for each match of a day:
 - Each minute of play has a lineup, and no other minute does, so nobody is picked during a stoppage.
 - A lineup has no more than the team's size, nobody twice, and exactly one goalkeeper unless it's empty.
   It's short only if everyone on the team who is there and has minutes left that day is on the field.
   That it spends the daily limits so as to keep the team full to the end is only tested.
 - Nobody is picked who isn't on the team that day, has yet to arrive, is injured or is absent.
 - Nobody is picked beyond their own or the league's daily limit, counting the minutes that the team
-  sheets of that day's other matches give them.
+  sheets of that day's played matches give them, and their minutes in all of the day's plans.
 - Between the permitted breaks, a child who could play on is never taken off, or out of goal.
 - Making the plan's changes at their times, or following its team sheet, gives exactly those lineups.
   Each change names just who comes off, who comes on and any new keeper, and says rightly whether it's
   at a break.
 - Neither its match nor a played one has a time that the 8-hour limit refuses.
-- A plan is refused only if the checks on the season or the fixture find a mistake.
+- A plan is refused only if the checks on the season or the fixtures find a mistake.
+- A day has a plan for the next match and one for each later match, and they are all on the same date.
 
 Proved of every report:
 - A child's minutes for a day on the team are those minutes of play, in all of that day's matches, in
@@ -131,15 +148,21 @@ Only tested, against a slow model on random seasons, with sheets that were plann
   the next.
 - That a team sheet is refused just when it can't be true, that the first minute with its keeper away is
   the one named, and that a plan's own entry for "matches" is accepted.
+- That a day's entries are accepted, and that a report then has the same minutes as the day's plan.
 
 Only tested, by examples:
+- Putting planned matches in order, and refusing those that overlap.
 - Reading the file, printing and writing JSON, and refusing periods that overlap, play past midnight and unknown names.
 
 The aims in NOTES.md are only tested too: the fewest empty places and changes between breaks, the goal
 limit, and favoring those who are furthest behind. A plan comes from a search, which isn't sure to find
-the best one, and stops early on a huge match. What's proved still holds then.
+the best one, and stops early on a huge match or a long day. What's proved still holds then.
 - On 1,500 matches of up to four children, with late, injured and absent ones and limits that run out,
   the plan is as good as the best that the rules allow. The test measures the aims with its own code.
+- So is the plan on 300 such days of two or three matches. In a trial of 10,000, the search missed on two.
+  On a day of five matches for eighteen children, it often stops short of the best.
+- A day's plan is never worse than planning and playing its matches one at a time. That's checked on
+  every call, by making both plans and keeping the better. Random tests check it by their own measure.
 - On 20 matches of seven a side, whose limits leave no minute to spare, the team is kept full. On other
   such matches the search can miss, and the plan then says when the team is short.
 - Random tests check that of two children who are otherwise alike, one who was further behind and still
