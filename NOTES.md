@@ -1,11 +1,10 @@
 # Notes
 
 ## Open questions
-- Should an earlier match be kept full before a later one, when the limits can't fill the whole day?
-  "A team never plays short now to be full later" is read minute by minute: nobody who could play is
-  rested while a place is empty. The aims only total the empty places, so a plan may use up the other
-  children's limits and end an early match short. With four children, two a side, a limit of 20 and two
-  40-minute matches, the first ends a player short for 10 minutes, and one child gets 10 of the second.
+- With `keeper_per_period`, is a full team worth a second keeper in a period? It's read as yes, so far as
+  the choice of keeper goes: a plan starts a keeper who can't finish the period if that leaves fewer
+  places empty. But a keeper who could play on is never rested at a break to save their minutes, so when
+  the daily limits leave almost nothing to spare, a team can end short where rotating would fill it.
 
 ## Rules that must always hold
 1. A drafted lineup has the right number of players and exactly one goalkeeper when enough children
@@ -22,6 +21,8 @@
 9. A plan's own entries for "matches" are always accepted, and `check` then shows the same minutes.
 10. By the aims below, in their order, a day's plan is never worse than planning and playing its matches
     one at a time.
+11. With `keeper_per_period`, a plan never rotates the goal within a period just to share it out. A keeper
+    who could play on stays in goal until the period ends.
 
 ## Other rules
 - A fair share is a percentage, set by the league, of the minutes that each child was available. So a
@@ -35,19 +36,27 @@
   fills the gap at once, and marks that change.
 - A fit player isn't rested between breaks to keep the team full later. So when the daily limits leave
   almost nothing to spare, a team can end a few minutes short.
-- A plan's aims, from the most important: leave the fewest places empty; make the fewest changes between
-  breaks; keep to the goal limit in each match; give everyone who has a share of a match some of it;
-  leave the fewest credited minutes short of those shares, match by match; help those furthest behind;
-  even out the season's shares of playing time and of time in goal. Each is totalled over the planned
-  matches before the next is considered, and the last two go by how the children stand when the day ends.
+- With `keeper_per_period`, rules 1 and 2 still come first. A keeper who is injured, leaves or reaches a
+  daily limit is replaced at once. The new keeper stays for the rest of the period, even if the first
+  comes back.
+- A plan's aims, from the most important: leave the fewest places empty; with `keeper_per_period`, hand
+  the goal over the fewest times within periods; make the fewest changes between breaks; keep to the
+  goal limit in each match; give everyone who has a share of a match some of it; leave the fewest
+  credited minutes short of those shares, match by match; help those furthest behind; even out the
+  season's shares of playing time and of time in goal. Each is totalled over the planned matches before
+  the next is considered, and the last two go by how the children stand when the day ends.
+- So a keeper who can't finish a period isn't picked for the sake of the goal limit or anyone's share.
+  The goal is handed over when a child takes it who wasn't the last to keep it in that period.
 - In those aims, a share is the league's percentage of the child's available minutes, however little is
   left of their limit. How far behind they are is what `check` would show.
 - Empty places are counted in each minute of play. All who move in the same minute make one change.
+- Empty places are totalled over the day, so an earlier match has no more claim to be full than a later
+  one. When the limits can't fill the day, an early match may end short.
 - Minutes over the goal limit, and minutes behind, are weighed by their squares, so a plan spreads them.
 - So an old shortfall isn't made up by causing a new one, and a child whose stay or daily limit
   doesn't cover a whole spell between breaks is left short of it unless the team needs them.
-- The goal limit gives way to having a goalkeeper, and to changing only at breaks. The report says
-  when it was passed.
+- The goal limit gives way to having a goalkeeper, to changing only at breaks, and to
+  `keeper_per_period`. The report says when it was passed.
 - A child is never owed more than what was left of their daily limit at the kickoff.
 - A plan saves minutes for the matches in `later` only by resting a child while another takes the place.
 - A child who is injured or absent isn't playing, even if the team sheet has them on the field. If
@@ -57,7 +66,8 @@
   many players, or nobody in goal, is refused. That goes by the sheet alone, so an injured child has to
   be taken off before another can have their place.
 - When a sheet is refused because its keeper is away, the first such minute of play is named.
-- A break that falls in a stoppage is taken when play resumes.
+- A break that falls in a stoppage is taken when play resumes. A stoppage doesn't start a new period.
+- `keeper_per_period` only affects planning. A played match may have changed its keeper at any time.
 - A match has to end by midnight. Matches can't overlap, and the next one has to follow all the rest.
   One that was called off takes up no time, so neither rule counts it.
 - So a match in `later` may kick off before `next` only if one of the two is called off. One on another
