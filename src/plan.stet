@@ -132,11 +132,11 @@ pub spec fn Plan.keeps_rules(self, season: Season) -> Bool {
     and @waits_for_breaks(season)
 }
 
-// No minute of play goes without a lineup, and the breaks are the fixture's.
+// No minute of play goes without a lineup, and the breaks and periods are the fixture's.
 spec fn Plan.covers_match(self) -> Bool {
   @fixture.has_plausible_times()
     and @frames.map(frame => Int(frame.minute)) == timeline.minutes_of_play(@fixture)
-    and every tick in @ticks { tick.is_break == timeline.is_break_at(@fixture, tick.minute) }
+    and every tick in @ticks { tick.is_marked_for(@fixture) }
 }
 
 // The minutes that it shows are those of its lineups.
@@ -298,7 +298,9 @@ spec fn is_in_order(changes: [Change]) -> Bool {
 
 spec fn Change.describes(self, ticks: [Tick], frames: [Frame], at: Int) -> Bool {
   frames.get(at) is some(frame)
-    and ticks.get(at) == Tick { minute: @substitution.at.minute, is_break: @is_at_break }
+    and ticks.get(at) is some(tick)
+    and tick.minute == @substitution.at.minute
+    and tick.is_break == @is_at_break
     and @lineup == frame.lineup
     and @substitution.is_difference(
       if at == 0 { empty_field } else { frames[at - 1].lineup },

@@ -5,8 +5,9 @@ import ./clock { Minute, Time, end_of_day, minutes_in_day }
 import ./fixture { Fixture, Period }
 import ./problem { Problem }
 
-// One minute of play. If `is_break` is true, players may be changed just before it.
-pub data Tick { minute: Minute, is_break: Bool }
+// One minute of play. If `is_break` is true, players may be changed just before it. A period's
+// first minute of play has `starts_period`, and is always a break.
+pub data Tick { minute: Minute, is_break: Bool, starts_period: Bool }
 
 pub data Timeline { ticks: List<Tick>, end: Time }
 
@@ -22,9 +23,9 @@ pub fn of(fixture: Fixture) -> Timeline fails Problem {
   claim if succeeds { result.minutes() == minutes_of_play(fixture) }
   claim if succeeds { is_in_order(result.ticks) }
 
-  // The permitted breaks are marked, and nothing else is.
+  // The permitted breaks and the starts of periods are marked, and nothing else is.
   claim if succeeds {
-    every tick in result.ticks { tick.is_break == is_break_at(fixture, tick.minute) }
+    every tick in result.ticks { tick.is_marked_for(fixture) }
   }
 
   fixture.check_times()
@@ -89,6 +90,17 @@ pub spec fn is_in_play(fixture: Fixture, minute: Int) -> Bool {
   is_live(fixture, minute) and any period in fixture.periods { is_during(fixture, period, minute) }
 }
 
+pub spec fn Tick.is_marked_for(self, fixture: Fixture) -> Bool {
+  @is_break == is_break_at(fixture, @minute)
+    and @starts_period == starts_period_at(fixture, @minute)
+}
+
+// Whether that minute of play is its period's first.
+pub spec fn starts_period_at(fixture: Fixture, minute: Int) -> Bool {
+  fixture.periods.first_where(period => is_during(fixture, period, minute)) is some(period)
+    and is_first_play_from(fixture, period, 0, minute)
+}
+
 // Whether players may be changed just before that minute of play. If a late period is abandoned
 // after the next was due, the next never starts, so only the first one's breaks count.
 pub spec fn is_break_at(fixture: Fixture, minute: Int) -> Bool {
@@ -126,14 +138,14 @@ fn Timeline.add_period(edit self, fixture: Fixture, period: Period) fails Proble
   proved require fixture.periods.has(period)
   proved require @minutes() == played_between(fixture, 0, period.start.minute)
   proved require is_current(fixture, period)
-  proved require every tick in @ticks { tick.is_break == is_break_at(fixture, tick.minute) }
-  claim every tick in @ticks { tick.is_break == is_break_at(fixture, tick.minute) }
+  proved require every tick in @ticks { tick.is_marked_for(fixture) }
+  claim every tick in @ticks { tick.is_marked_for(fixture) }
   claim if succeeds { @minutes() == played_between(fixture, 0, @end.minute) }
   claim if succeeds {
     period.start.minute <= @end.minute and is_over(fixture, period, @end.minute)
   }
 
-  var now = period.start.minute, match_clock = 0, is_break = true
+  var now = period.start.minute, match_clock = 0, is_break = true, starts_period = true
   spec var last_played = -1  // The match clock in the latest minute of play.
   while match_clock < period.minutes and not is_cut_short_by(fixture, now) {
     invariant period.start.minute <= now and match_clock == clock_at(fixture, period, now)
@@ -143,6 +155,7 @@ fn Timeline.add_period(edit self, fixture: Fixture, period: Period) fails Proble
       is_first_play_from(fixture, period, offset, now) == (last_played < offset <= match_clock)
     }
 
+    invariant starts_period == (last_played < 0)
     invariant (is_break or any offset in period.breaks { offset == match_clock })
       == (last_played < 0 or any offset in period.breaks { last_played < offset <= match_clock })
 
@@ -154,8 +167,9 @@ fn Timeline.add_period(edit self, fixture: Fixture, period: Period) fails Proble
     prove is_during(fixture, period, now)
     if not is_stopped {
       spec last_played = match_clock
-      @ticks.push(Tick { minute: now, is_break })
+      @ticks.push(Tick { minute: now, is_break, starts_period })
       is_break = false
+      starts_period = false
     }
 
     if not is_stopped or fixture.running_clock { match_clock += 1 }

@@ -5,6 +5,10 @@ fn Timeline.breaks(self) -> Text {
   @ticks.filter(tick => tick.is_break).map(tick => "{Time { minute: tick.minute }}").join(" ")
 }
 
+fn Timeline.period_starts(self) -> Text {
+  @ticks.filter(tick => tick.starts_period).map(tick => "{Time { minute: tick.minute }}").join(" ")
+}
+
 test "half-time isn't playing time" {
   timeline = of(two_halves())
   expect timeline.ticks.size == 40
@@ -52,6 +56,18 @@ test "a period may start just as the one before it ends, even if that ran late" 
   expect of(fixture_from(periods)).breaks() == "10:00 10:20"
   expect of(two_halves(`"stoppages": [{"from": "10:05", "until": "10:10"}]`)).breaks()
     == "10:00 10:15 10:25 10:35"
+}
+
+test "a period starts with its first minute of play, and a stoppage doesn't start another" {
+  (more, starts) = each(
+    ("", "10:00 10:25"),
+    (`"stoppages": [{"from": "10:08", "until": "10:13"}]`, "10:00 10:25"),
+    (`"stoppages": [{"from": "10:22", "until": "10:27"}]`, "10:00 10:27"),
+    (`"stoppages": [{"from": "10:00", "until": "10:37"}], "running_clock": true`, "10:37"),
+    // The first half resumes after the second was due, and is then abandoned.
+    (`"stoppages": [{"from": "10:08", "until": "10:30"}], "ended_at": "10:40"`, "10:00"),
+  )
+  expect of(two_halves(more)).period_starts() == starts
 }
 
 test "periods can't overlap" {

@@ -11,8 +11,7 @@ pub type Upcoming { pub readonly fixture: Fixture, pub readonly play: Timeline }
   claim @fixture.has_plausible_times()
   claim @play.minutes() == timeline.minutes_of_play(@fixture) and timeline.is_in_order(@play.ticks)
   claim every tick in @play.ticks {
-    not @fixture.has_stoppage_at(tick.minute)
-      and tick.is_break == timeline.is_break_at(@fixture, tick.minute)
+    not @fixture.has_stoppage_at(tick.minute) and tick.is_marked_for(@fixture)
   }
 
 // `before` is the report of the season's played matches.
