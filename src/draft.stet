@@ -2,7 +2,7 @@
 // whatever is wanted, so the search that chooses those lineups needs no proof.
 import ./clock { Length }
 import ./fixture { Fixture }
-import ./guarantee { TeamSize }
+import ./guarantee { Policy, TeamSize }
 import ./lineup { Frame, Lineup, empty_field }
 import ./timeline { Tick }
 
@@ -13,14 +13,14 @@ pub type Allowances = Map<Text, Length>
 pub fn frames(
   fixture: Fixture,
   ticks: [Tick],
-  team_size: TeamSize,
+  policy: Policy,
   allowances: Allowances,
   wanted: [Lineup],
 ) -> List<Frame> {
   claim result.map(frame => frame.minute) == ticks.map(tick => tick.minute)
   claim every child, allowance in allowances { played(result, child) <= allowance }
   claim every at in 0..result.size {
-    keeps_rules(fixture, ticks[at], team_size, allowances, result[..at], result[at].lineup)
+    keeps_rules(fixture, ticks[at], policy, allowances, result[..at], result[at].lineup)
   }
 
   var drafted = List<Frame>(), left = copy allowances, lineup = empty_field
@@ -29,18 +29,22 @@ pub fn frames(
 
     // A lineup is judged only by the frames before it, so a later one can't spoil it.
     invariant every at in 0..now {
-      keeps_rules(fixture, ticks[at], team_size, allowances, drafted[..at], drafted[at].lineup)
+      keeps_rules(fixture, ticks[at], policy, allowances, drafted[..at], drafted[at].lineup)
     }
 
     ready =
       left.keys().filter(child => left[child] > 0 and fixture.is_available(child, tick.minute))
-    if tick.is_break { lineup = empty_field }
-    lineup = nearest_lineup(lineup, wanted[now], ready, team_size)
+    if tick.is_break {
+      keeper_stays = policy.keeper_per_period and not tick.starts_period
+      lineup = if keeper_stays { only_keeper(lineup) } else { empty_field }
+    }
+
+    lineup = nearest_lineup(lineup, wanted[now], ready, policy.team_size)
     prove every child: Text {
       ready.has(child) == can_play(fixture, tick, allowances, drafted, child)
     }
 
-    prove keeps_rules(fixture, tick, team_size, allowances, drafted, lineup)
+    prove keeps_rules(fixture, tick, policy, allowances, drafted, lineup)
     for child, edit minutes in left {
       if lineup.has(child) { minutes -= 1 }
     }
@@ -72,7 +76,7 @@ pub spec fn can_play(
 pub spec fn keeps_rules(
   fixture: Fixture,
   tick: Tick,
-  team_size: Int,
+  policy: Policy,
   allowances: Allowances,
   so_far: [Frame],
   lineup: Lineup,
@@ -95,10 +99,11 @@ pub spec fn keeps_rules(
     if can_play(fixture, tick, allowances, so_far, keeper) { lineup.keeper == keeper }
   }
 
-  is_legal(lineup, team_size)
+  is_legal(lineup, policy.team_size)
     and all_can_play
-    and (lineup.players.size == team_size or nobody_is_spare)
+    and (lineup.players.size == policy.team_size or nobody_is_spare)
     and (tick.is_break or (nobody_is_taken_off and keeper_stays))
+    and if policy.keeper_per_period and not tick.starts_period { keeper_stays }
 }
 
 // There aren't too many players, none is counted twice, and one of them is in goal.
@@ -139,6 +144,11 @@ fn nearest_lineup(on_field: Lineup, wanted: Lineup, ready: [Text], team_size: Te
 
   keeper = keeper_among(players, on_field) else keeper_among(players, wanted) else players.last()
   Lineup { players, keeper }
+}
+
+fn only_keeper(lineup: Lineup) -> Lineup {
+  keeper = lineup.keeper else return empty_field
+  Lineup { players: [keeper], keeper }
 }
 
 fn keeper_among(players: [Text], lineup: Lineup) -> Text? {

@@ -15,6 +15,7 @@ pub data Policy is Json {
   goal_credit_percent: Percent = 100,  // How much of a minute in goal counts toward that promise.
   goal_limit: Length? = none,  // The most that a child should be in goal in one match.
   daily_limit: Length? = none,  // The most that a child may play in one day, in any position.
+  keeper_per_period: Bool = false,  // Whether a plan leaves changes of keeper to the intervals.
 }
 
 // `allowance` is what was left of the child's daily limit at the kickoff. The league can't promise

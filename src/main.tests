@@ -425,3 +425,16 @@ test "a day's matches are planned together" with scenarios {
       == CommandResult { stdout: case_file(output) }
   })
 }
+
+test "keeper_per_period has to be true or false" with scenarios {
+  command = each("check -", "plan -", "day -")
+  value = each(`"yes"`, `"true"`, "1", "null", "[]")
+  problem = if value == "null" { "is null" } else { "must be true or false" }
+  input = example_with(`"goal_limit"`, "\"keeper_per_period\": {value}, \"goal_limit\"")
+  with_tool(() => {
+    expect run_command(command, input) == CommandResult {
+      exit_code: 1,
+      stderr: "fair-minutes: \"policy.keeper_per_period\": {problem}\n",
+    }
+  })
+}

@@ -54,6 +54,12 @@ pub fn minutes_of_play(fixture: Fixture) -> List<(Int, Int)> {
   minutes
 }
 
+// The position of the period that a minute of play belongs to.
+pub fn period_of(fixture: Fixture, minute: Int) -> Int {
+  fixture.periods.find_where(period => minute < full_time(fixture, period))
+    else panic("it's a minute of play")
+}
+
 fn end_of(fixture: Fixture) -> Int {
   end = full_time(fixture, fixture.periods[fixture.periods.size - 1])
   max(min(end, fixture.ended_at?.minute else end), kickoff_of(fixture))
@@ -117,6 +123,14 @@ fn follow(
       expect able.all(name => playing.has(name) or not is_on(sheet, name, minutes[at - 1].0))
     }
 
+    if team.policy.keeper_per_period
+        and at > 0
+        and period_of(fixture, minutes[at - 1].0) == period_of(fixture, minute) {
+      expect able.all(
+        name => is_keeper(sheet, name, minute) or not is_keeper(sheet, name, minutes[at - 1].0)
+      )
+    }
+
     for name in playing { left[name] -= 1 }
   }
 
@@ -133,6 +147,7 @@ test "every plan keeps the rules, and every report matches the model" (seed: u32
   set_time_limit(120s)
   var rng = random.new(seed), team = random_team(edit rng)
   var left = Map<Text, Int>(), behind = team.children.map(_ => 0)
+  team.policy.keeper_per_period = each(false, true)
   policy = team.policy
   for number in 0..4 {
     if number % 2 == 0 { left = daily_limits(team) }
@@ -291,6 +306,7 @@ test "a season kept by hand matches the model, and plans made from it keep the r
     standings: Map.of(team.children, child => (child.name, Standing {})),
   }
 
+  team.policy.keeper_per_period = each(false, true)
   for number in 0..6 {
     if number % 2 == 0 { left = daily_limits(team) }
     fixture = random_fixture(edit rng, team, number)
@@ -319,6 +335,7 @@ test "a day's plans keep the rules, and its entries give the same report as the 
     standings: Map.of(team.children, child => (child.name, Standing {})),
   }
 
+  team.policy.keeper_per_period = each(false, true)
   fixtures = random_day(edit rng, team)
   sheet = sheet_by_hand(edit rng, team, fixtures[0])
   by_hand = read_sheet(team, fixtures[0], sheet) else panic("the sheet has no slips")

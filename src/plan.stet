@@ -87,7 +87,7 @@ pub fn nearest_to(wanted: [Lineup], season: Season, before: Report, coming: Upco
   fixture = coming.fixture
   play = coming.play
   allowances = allowances_on(fixture.date, season, before)
-  frames = draft.frames(fixture, play.ticks, season.policy.team_size, allowances, wanted)
+  frames = draft.frames(fixture, play.ticks, season.policy, allowances, wanted)
   prove frames.size <= clock.minutes_in_day
   prove every at in 0..frames.size {
     every child in season.children {
@@ -130,6 +130,7 @@ pub spec fn Plan.keeps_rules(self, season: Season) -> Bool {
     and @keeps_daily_limits(season)
     and @is_full_when_possible(season)
     and @waits_for_breaks(season)
+    and if season.policy.keeper_per_period { @keeper_waits_for_intervals(season) }
 }
 
 // No minute of play goes without a lineup, and the breaks and periods are the fixture's.
@@ -191,6 +192,20 @@ spec fn Plan.waits_for_breaks(self, season: Season) -> Bool {
           and not timeline.is_break_at(@fixture, frame.minute)
           and can_play(season, @before, @fixture, child, @frames[..at], frame.minute) {
         keeps_place(child.name, @frames[at - 1].lineup, frame.lineup)
+      }
+    }
+  }
+}
+
+// Within a period, a keeper who could play on stays in goal.
+spec fn Plan.keeper_waits_for_intervals(self, season: Season) -> Bool {
+  every at, frame in @frames {
+    every child in season.children {
+      if at > 0
+          and not timeline.starts_period_at(@fixture, frame.minute)
+          and @frames[at - 1].lineup.keeper == child.name
+          and can_play(season, @before, @fixture, child, @frames[..at], frame.minute) {
+        frame.lineup.keeper == child.name
       }
     }
   }
