@@ -426,6 +426,23 @@ test "a day's matches are planned together" with scenarios {
   })
 }
 
+test "keeper_per_period gives each period of a plan one keeper, and check ignores it"
+    with scenarios {
+  (command, input, output) = each(
+    ("plan -", "keeper_each_half.json", "keeper_each_half.plan.txt"),
+    ("plan -", "keeper_each_spell.json", "keeper_each_spell.plan.txt"),
+    ("plan -", "long_periods.json", "long_periods.plan.txt"),
+    ("plan -", "keeper_through_stoppage.json", "keeper_through_stoppage.plan.txt"),
+    ("day -", "keeper_each_match.json", "keeper_each_match.day.txt"),
+    ("plan --json -", "one_a_side.json", "one_a_side.plan_json.txt"),
+    ("check -", "keeper_changed_by_hand.json", "keeper_changed_by_hand.check.txt"),
+  )
+  with_tool(() => {
+    expect run_command(command, input: case_file(input))
+      == CommandResult { stdout: case_file(output) }
+  })
+}
+
 test "keeper_per_period has to be true or false" with scenarios {
   command = each("check -", "plan -", "day -")
   value = each(`"yes"`, `"true"`, "1", "null", "[]")

@@ -42,7 +42,12 @@ fn spells_of(names: [Text], matches: [Upcoming]) -> List<Spell> {
   for in_match, coming in matches {
     for part in split_at_breaks(coming.play.ticks) {
       present: List<Size> = names.map(child => minutes_available(child, coming.fixture, part))
-      spells.push(Spell { in_match, minutes: part.size, present })
+      spells.push(Spell {
+        in_match,
+        minutes: part.size,
+        starts_period: part[0].starts_period,
+        present,
+      })
     }
   }
 

@@ -8,7 +8,7 @@ import ./guarantee { Policy }
 pub type Role = bench | outfield | goal
 
 // `present` is how many of the spell's minutes each child is available for.
-pub data Spell { in_match: Int, minutes: Size, present: List<Size> }
+pub data Spell { in_match: Int, minutes: Size, starts_period: Bool, present: List<Size> }
 
 // Children, matches and spells are known by their positions.
 type Rota {
@@ -28,6 +28,12 @@ const default_effort = 10_000_000
 // Returns each child's role in each spell.
 pub fn choose(policy: Policy, entrants: [Entrant], spells: [Spell]) -> List<List<Role>> {
   var rota = Rota.all_on_bench(policy, entrants, spells)
+  if policy.keeper_per_period {
+    for spell in 0..spells.size {
+      if spells[spell].starts_period { rota.appoint_keeper(spell) }
+    }
+  }
+
   for spell in 0..spells.size { rota.fill(spell) }
   search(rota, default_effort).roles
 }
@@ -47,13 +53,38 @@ fn Rota.all_on_bench(policy: Policy, entrants: [Entrant], spells: [Spell]) -> Ro
   }
 }
 
-// Gives an empty spell to the children who would gain the most by it.
+// Gives the goal, for all of an empty period, to the child for whom that costs the least.
+fn Rota.appoint_keeper(edit self, spell: Int) {
+  (first, end) = @period_around(spell)
+  var totals = List<Cost>()
+  for child in 0..@entrants.size {
+    for part in first..end { @assign(part, child, :goal) }
+    totals.push(@total)
+    for part in first..end { @assign(part, child, :bench) }
+  }
+
+  keeper = totals.find_min_by(total => total) else return
+  for part in first..end { @assign(part, keeper, :goal) }
+}
+
+// Returns the first spell of this one's period, and the one after its last.
+fn Rota.period_around(self, spell: Int) -> (Int, Int) {
+  var first = spell, end = spell + 1
+  while not @spells[first].starts_period { first -= 1 }
+  while end < @spells.size and not @spells[end].starts_period { end += 1 }
+  (first, end)
+}
+
+// Gives a spell's places to the children who would gain the most by them. It's empty so far, but
+// for any keeper of its period.
 fn Rota.fill(edit self, spell: Int) {
-  children = List.filled_by(@entrants.size, child => child)
+  appointed = @roles[spell].count(role => role == :goal)
+  children =
+    List.filled_by(@entrants.size, child => child).filter(child => @roles[spell][child] == :bench)
   neediest = children.sorted_by(child => @total_if(spell, child, :outfield))
-  players = neediest.first_items(@policy.team_size)
+  players = neediest.first_items(@policy.team_size - appointed)
   for child in players { @assign(spell, child, :outfield) }
-  if players.min_by(child => @total_if(spell, child, :goal)) is some(keeper) {
+  if appointed == 0 and players.min_by(child => @total_if(spell, child, :goal)) is some(keeper) {
     @assign(spell, keeper, :goal)
   }
 }

@@ -6,7 +6,7 @@ const pairs = Policy { team_size: 2, guarantee_percent: 50 }
 data Given { there: Text = "xxxx", behind: Int = 0, allowance: Int = 40 }
 
 // Returns a row for each child, with G for a spell in goal, O for outfield and - for the bench.
-// Each spell is 10 minutes long.
+// Each spell is 10 minutes long, and each period has two.
 fn rota_for(policy: Policy, children: [Given]) -> List<Text> {
   entrants = children.map(child => {
     standing = Standing { behind: guarantee.Minutes.units(child.behind * 100) }
@@ -17,6 +17,7 @@ fn rota_for(policy: Policy, children: [Given]) -> List<Text> {
     Spell {
       in_match: 0,
       minutes: 10,
+      starts_period: spell % 2 == 0,
       present: children.map(child => if child.there[spell] == 'x' { 10 } else { 0 }),
     }
   })
@@ -62,6 +63,18 @@ test "a child is only given spells that they can finish" {
 
 test "a squad that is too small all play" { expect rota_for(pairs, [Given {}]) == ["GGGG"] }
 
+test "with one keeper a period, the goal goes to children who can finish it" {
+  policy = Policy { ..pairs, goal_limit: 10, keeper_per_period: true }
+  rows = rota_for(policy, [
+    Given { there: "x-xx" },
+    Given { there: "xx-x" },
+    Given { allowance: 15 },
+    Given { there: "-xx-" },
+  ])
+  expect rows[0].ends_with("GG") and rows[1].starts_with("GG")
+  expect rows.sum(row => row.count("G")) == 4
+}
+
 // A small match, drawn at random, with spells of unequal length and every kind of limit.
 fn small_rota(edit rng: random.Rng) -> Rota {
   children = rng.between(3, 4)
@@ -76,7 +89,7 @@ fn small_rota(edit rng: random.Rng) -> Rota {
     minutes = rng.between(8, 14)
     present: List<Size> =
       List.filled_by(children, _ => if rng.chance(0.8) { minutes } else { rng.below(minutes) })
-    Spell { in_match: 0, minutes, present }
+    Spell { in_match: 0, minutes, starts_period: true, present }
   })
 
   entrants = List.filled_by(children, child => {

@@ -1,9 +1,10 @@
-// Improves a rota by having children exchange roles. An exchange is within one spell, so each spell
+// Improves a rota by having children exchange roles. They do that spell by spell, so each spell
 // keeps its number of players and its one goalkeeper.
 part of rota
 
 const restarts = 100
 const exchanges_per_restart = 4
+const steps_per_spell_exchanged = 4  // Two children are weighed, and then again as it's undone.
 
 // Spells of unequal length can trap a search in a rota that no chain of exchanges improves, so this
 // shakes the best one up and tries again. The seed is fixed, so a season always gets the same plan.
@@ -65,6 +66,7 @@ fn Rota.extend_chain(
     steps_left -= @entrants.size
     for role in Role.all {
       if role == @roles[spell][child] { continue }
+      if @is_for_period(role) or @is_for_period(@roles[spell][child]) { continue }
 
       // Only go on from a chain that would be a gain if it cost the next child nothing.
       total_so_far = @total_if(spell, child, role)
@@ -79,6 +81,21 @@ fn Rota.extend_chain(
 
         if not in_chain[other] { leads.push((spell, other)) }
       }
+    }
+
+    // An exchange with a period's keeper covers several spells, so it's made in order to be
+    // weighed.
+    if not (@policy.keeper_per_period and @spells[spell].starts_period) { continue }
+    (first, end) = @period_around(spell)
+    for other in 0..@entrants.size {
+      if other == child or not @exchanges_period(spell, child, other) { continue }
+      steps_left -= (end - first) * steps_per_spell_exchanged
+      others_cost = @costs[other]
+      @exchange(spell, child, other)
+      if @total < target { return true }
+      total_so_far = @total.replacing(@costs[other], others_cost)
+      @exchange(spell, child, other)
+      if total_so_far < target and not in_chain[other] { leads.push((spell, other)) }
     }
   }
 
@@ -96,12 +113,29 @@ fn Rota.extend_chain(
 // to the one who is further behind, when no single exchange is a gain.
 fn Rota.try_trade(edit self, one: Int, other: Int) {
   before = @total
-  for spell in 0..@spells.size { @exchange(spell, one, other) }
+  for spell in 0..@spells.size { @swap_roles(spell, one, other) }
   if @total < before { return }
-  for spell in 0..@spells.size { @exchange(spell, one, other) }
+  for spell in 0..@spells.size { @swap_roles(spell, one, other) }
 }
 
+// If either child keeps goal for the spell's whole period, they exchange all of that period.
 fn Rota.exchange(edit self, spell: Int, one: Int, other: Int) {
+  (first, end) = if @exchanges_period(spell, one, other) {
+    @period_around(spell)
+  } else {
+    (spell, spell + 1)
+  }
+
+  for part in first..end { @swap_roles(part, one, other) }
+}
+
+fn Rota.exchanges_period(self, spell: Int, one: Int, other: Int) -> Bool {
+  @is_for_period(@roles[spell][one]) or @is_for_period(@roles[spell][other])
+}
+
+fn Rota.is_for_period(self, role: Role) -> Bool { @policy.keeper_per_period and role == :goal }
+
+fn Rota.swap_roles(edit self, spell: Int, one: Int, other: Int) {
   role = @roles[spell][one]
   if role == @roles[spell][other] { return }
   @assign(spell, one, @roles[spell][other])
