@@ -26,7 +26,12 @@ pub data Cost {
 pub Cost is Ordered
 
 // How far a whole plan misses the aims. These are compared in order, as a Cost's fields are.
-pub data Outcome { empty_places: Int = 0, changes_between_breaks: Int = 0, cost: Cost = Cost {} }
+pub data Outcome {
+  empty_places: Int = 0,
+  handovers: Int = 0,  // Of the goal within a period. They only count with `keeper_per_period`.
+  changes_between_breaks: Int = 0,
+  cost: Cost = Cost {},
+}
 
 pub Outcome is Ordered
 

@@ -6,7 +6,13 @@ import ./guarantee { Policy }
 import ./rota { Role }
 
 // Minutes of play in which nobody arrives or leaves. Only the first may follow a break.
-pub data Stretch { in_match: Int, minutes: Size, is_break: Bool, is_there: List<Bool> }
+pub data Stretch {
+  in_match: Int,
+  minutes: Size,
+  is_break: Bool,
+  starts_period: Bool,
+  is_there: List<Bool>,
+}
 
 // Who is asked first to fill an empty place in one spell, and who to fill an empty goal. Each list
 // has every child once.
@@ -42,7 +48,8 @@ pub fn choose(
 ) -> List<List<Role>> {
   var cover = Cover { policy, matches, entrants, stretches, queues: rota.map(Queues.of) }
   outcome = cover.outcome()
-  if entrants.size > 0 and (outcome.empty_places > 0 or outcome.changes_between_breaks > 0) {
+  has_gaps = outcome.empty_places > 0 or outcome.handovers > 0 or outcome.changes_between_breaks > 0
+  if entrants.size > 0 and has_gaps {
     cover = search(cover)
     if matches > 1 {
       cover.split_queues()
@@ -86,11 +93,15 @@ fn Cover.play(self, hold: fn([Role], Size)) -> Outcome {
   var roles = List.filled(@entrants.size, Role.bench)
   var left = @entrants.map(entrant => entrant.allowance)
   var duties = List.filled_by(@matches, _ => List.filled(@entrants.size, Duty {}))
-  var outcome = Outcome {}, spell = -1
+  var outcome = Outcome {}, spell = -1, last_keeper: Int? = none
   for stretch in @stretches {
     if stretch.is_break or @is_split { spell += 1 }
+    if stretch.starts_period { last_keeper = none }
     if stretch.is_break {
-      for edit role in roles { role = :bench }
+      keeper_stays = @policy.keeper_per_period and not stretch.starts_period
+      for edit role in roles {
+        if not (keeper_stays and role == :goal) { role = :bench }
+      }
     }
 
     var elapsed = 0
@@ -101,6 +112,11 @@ fn Cover.play(self, hold: fn([Role], Size)) -> Outcome {
 
       if is_changed and (elapsed > 0 or not stretch.is_break) {
         outcome.changes_between_breaks += 1
+      }
+
+      if @policy.keeper_per_period and roles.find(:goal) is some(keeper) {
+        if last_keeper is some(last) and last != keeper { outcome.handovers += 1 }
+        last_keeper = keeper
       }
 
       var minutes = stretch.minutes - elapsed, empty = min(@policy.team_size, roles.size)

@@ -133,6 +133,7 @@ fn outcome_of(season: Season, plans: [Plan]) -> Outcome {
   var outcome = Outcome {}
   for drafted in plans {
     outcome.empty_places += drafted.frames.sum(frame => places - frame.lineup.players.size)
+    if season.policy.keeper_per_period { outcome.handovers += handovers_in(drafted) }
     outcome.changes_between_breaks += drafted.changes().count(change => not change.is_at_break)
   }
 
@@ -154,6 +155,19 @@ fn outcome_of(season: Season, plans: [Plan]) -> Outcome {
   }
 
   outcome
+}
+
+// How often a child takes the goal who wasn't the last to keep it in that period.
+fn handovers_in(drafted: Plan) -> Int {
+  var handovers = 0, last_keeper: Text? = none
+  for at, frame in drafted.frames {
+    if drafted.ticks[at].starts_period { last_keeper = none }
+    keeper = frame.lineup.keeper else continue
+    if last_keeper is some(last) and last != keeper { handovers += 1 }
+    last_keeper = keeper
+  }
+
+  handovers
 }
 
 // A played match may come after a planned one, if either is called off.

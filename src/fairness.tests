@@ -7,7 +7,7 @@ import ./day
 import ./fixture { Arrival, Fixture, Period, TimeAway }
 import ./guarantee { Policy }
 import ./helpers { two_halves }
-import ./model { daily_limits, is_there, minutes_of_play, sheet_by_hand }
+import ./model { daily_limits, is_there, minutes_of_play, period_of, sheet_by_hand }
 import ./plan { Plan }
 import ./report { Standing }
 import ./samples { random_fixture }
@@ -31,13 +31,16 @@ data Progress {
   in_goal: [[Int; 4]; 3] = [[0; 4]; 3],
   is_on: [Bool; 4] = [false; 4],
   keeper: Int? = none,
+  last_keeper: Int? = none,  // In this period, even if the field has since emptied.
   empty_places: Int = 0,
+  handovers: Int = 0,
   changes_between_breaks: Int = 0,
 }
 
 // How far a plan misses each aim, from the most important.
 data Misses {
   empty_places: Int,
+  handovers: Int = 0,
   changes_between_breaks: Int,
   too_long_in_goal: Int = 0,
   left_out: Int = 0,
@@ -51,8 +54,8 @@ Misses is Ordered
 // `ended` is how many matches are over. The last two aims only count once they all are.
 fn SmallDay.misses(self, end: Progress, ended: Int) -> Misses {
   policy = @team.policy
-  Progress { minutes, empty_places, changes_between_breaks, .. } = end
-  var misses = Misses { empty_places, changes_between_breaks }
+  Progress { minutes, empty_places, handovers, changes_between_breaks, .. } = end
+  var misses = Misses { empty_places, handovers, changes_between_breaks }
   for child, player in @players {
     standing = player.standing
     var left = player.allowance, behind = standing.behind.units
@@ -79,12 +82,13 @@ fn SmallDay.misses(self, end: Progress, ended: Int) -> Misses {
   misses
 }
 
-// `in_match` and `is_break` are for each minute of play.
+// `in_match`, `is_break` and `starts_period` are for each minute of play.
 data SmallDay {
   team: Season,
   fixtures: List<Fixture>,
   in_match: List<Int>,
   is_break: List<Bool>,
+  starts_period: List<Bool>,
   players: List<Player>,
 }
 
@@ -132,11 +136,13 @@ fn small_day(seed: u32) -> SmallDay {
 
 // The team has played one match at most.
 fn SmallDay.new(take team: Season, take fixtures: List<Fixture>) -> SmallDay {
-  var in_match = List<Int>(), is_break = List<Bool>()
+  var in_match = List<Int>(), is_break = List<Bool>(), starts_period = List<Bool>()
   for index, fixture in fixtures {
     minutes = minutes_of_play(fixture)
     in_match.grow_by(minutes.size, index)
     is_break += List.filled_by(minutes.size, at => at == 0 or minutes[at].1 != minutes[at - 1].1)
+    periods = minutes.map(((minute, _)) => period_of(fixture, minute))
+    starts_period += List.filled_by(minutes.size, at => at == 0 or periods[at] != periods[at - 1])
   }
 
   has_played_today = team.matches.any(played => played.fixture.value.date == fixtures[0].date)
@@ -155,7 +161,27 @@ fn SmallDay.new(take team: Season, take fixtures: List<Fixture>) -> SmallDay {
     }
   })
 
-  SmallDay { team, fixtures, in_match, is_break, players }
+  SmallDay { team, fixtures, in_match, is_break, starts_period, players }
+}
+
+// The same day with one keeper a period. Some breaks become intervals, which take no time.
+fn SmallDay.with_keeper_per_period(self, seed: u32) -> SmallDay {
+  var rng = random.new(~seed), team = copy @team, fixtures = copy @fixtures
+  team.policy.keeper_per_period = true
+  for edit fixture in fixtures {
+    whole = copy fixture.periods[0]
+    starts = whole.breaks.filter(offset => offset == 0 or rng.chance(0.35))
+    fixture.periods = List.filled_by(starts.size, at => {
+      (from, until) = (starts[at], starts.get(at + 1) else whole.minutes)
+      Period {
+        start: Time { minute: whole.start.minute + from },
+        minutes: until - from,
+        breaks: whole.breaks.filter(offset => from < offset < until).map(offset => offset - from),
+      }
+    })
+  }
+
+  SmallDay.new(team, fixtures)
 }
 
 fn small_team(edit rng: random.Rng) -> Season {
@@ -216,8 +242,8 @@ fn fixture_at(
 
 // Tries every team and keeper that the rules allow in the next minute, and goes on from each.
 fn SmallDay.find_best(self, now: Progress, edit best: Misses) {
-  if (now.empty_places, now.changes_between_breaks)
-      > (best.empty_places, best.changes_between_breaks) {
+  if (now.empty_places, now.handovers, now.changes_between_breaks)
+      > (best.empty_places, best.handovers, best.changes_between_breaks) {
     return
   }
 
@@ -234,6 +260,13 @@ fn SmallDay.find_best(self, now: Progress, edit best: Misses) {
   for child, player in @players {
     is_ready[child] = player.is_there[now.minutes] and now.today[child] < player.allowance
     must_stay[child] = is_ready[child] and now.is_on[child] and not @is_break[now.minutes]
+  }
+
+  // With one keeper a period, the keeper plays on at its breaks too.
+  if @team.policy.keeper_per_period
+      and not @starts_period[now.minutes]
+      and now.keeper is some(keeper) {
+    must_stay[keeper] = is_ready[keeper]
   }
 
   size = min(is_ready.count(ready => ready), @team.policy.team_size)
@@ -266,7 +299,14 @@ fn SmallDay.after_minute(self, now: Progress, is_on: [Bool; 4], keeper: Int?) ->
     after.played[at][child] += 1
   }
 
-  if keeper is some(child) { after.in_goal[at][child] += 1 }
+  if @starts_period[now.minutes] { after.last_keeper = none }
+  if keeper is some(child) {
+    after.in_goal[at][child] += 1
+    is_new = after.last_keeper is some(last) and last != child
+    if @team.policy.keeper_per_period and is_new { after.handovers += 1 }
+    after.last_keeper = child
+  }
+
   after
 }
 
@@ -332,9 +372,27 @@ test "that holds for days whose best plan needs more than one queue between two 
   expect_best_plan(small_day(each(568, 842, 1034, 1732, 1841)))
 }
 
+test "with one keeper a period, a plan is the best of such plans, for 1,500 small matches" {
+  set_time_limit(120s)
+  for seed in 0..u32(1000) {
+    expect_best_plan(small_match(seed).with_keeper_per_period(seed))
+  }
+
+  for seed in 0..u32(500) {
+    expect_best_plan(tight_match(seed).with_keeper_per_period(seed))
+  }
+}
+
+test "that holds for 300 small days" {
+  set_time_limit(240s)
+  for seed in 0..u32(300) {
+    expect_best_plan(small_day(seed).with_keeper_per_period(seed))
+  }
+}
+
 test "a day's plan is never worse than planning and playing its matches one at a time" (seed: u32) {
   set_time_limit(120s)
-  small = small_day(seed)
+  small = each(small_day(seed), small_day(seed).with_keeper_per_period(seed))
   expect small.misses_of(small.plans()) <= small.misses_of(small.plans_one_at_a_time())
 }
 

@@ -63,7 +63,8 @@ fn stretches_of(names: [Text], matches: [Upcoming]) -> List<Stretch> {
       if not tick.is_break and edit stretches.last() is some(last) and last.is_there == is_there {
         last.minutes += 1
       } else {
-        stretches.push(Stretch { in_match, minutes: 1, is_break: tick.is_break, is_there })
+        Tick { is_break, starts_period, .. } = tick
+        stretches.push(Stretch { in_match, minutes: 1, is_break, starts_period, is_there })
       }
     }
   }
