@@ -51,7 +51,7 @@ pub fn choose(
   has_gaps = outcome.empty_places > 0 or outcome.handovers > 0 or outcome.changes_between_breaks > 0
   if entrants.size > 0 and has_gaps {
     cover = search(cover)
-    if matches > 1 {
+    if matches > 1 or policy.keeper_per_period {
       cover.split_queues()
       cover = search(cover)
     }

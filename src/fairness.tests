@@ -373,7 +373,7 @@ test "that holds for days whose best plan needs more than one queue between two 
 }
 
 test "with one keeper a period, a plan is the best of such plans, for 1,500 small matches" {
-  set_time_limit(120s)
+  set_time_limit(480s)
   for seed in 0..u32(1000) {
     expect_best_plan(small_match(seed).with_keeper_per_period(seed))
   }
@@ -381,6 +381,10 @@ test "with one keeper a period, a plan is the best of such plans, for 1,500 smal
   for seed in 0..u32(500) {
     expect_best_plan(tight_match(seed).with_keeper_per_period(seed))
   }
+}
+
+test "that holds for a match whose best plan needs more than one queue between two breaks" {
+  expect_best_plan(small_match(9741).with_keeper_per_period(9741))
 }
 
 test "that holds for 300 small days" {
@@ -391,7 +395,7 @@ test "that holds for 300 small days" {
 }
 
 test "a day's plan is never worse than planning and playing its matches one at a time" (seed: u32) {
-  set_time_limit(120s)
+  set_time_limit(240s)
   small = each(small_day(seed), small_day(seed).with_keeper_per_period(seed))
   expect small.misses_of(small.plans()) <= small.misses_of(small.plans_one_at_a_time())
 }

@@ -358,6 +358,32 @@ test "a day's plans keep the rules, and its entries give the same report as the 
   expect planned.after() == expected and planned.matches == expected.matches
 }
 
+// Without daily limits, nothing else depends on who is in goal, so being there is enough.
+test "a period has one keeper whenever some child could have kept all of it" (seed: u32) {
+  set_time_limit(120s)
+  var rng = random.new(seed), team = random_team(edit rng)
+  team.policy.keeper_per_period = true
+  has_limits = each(true, false)
+  if not has_limits {
+    team.policy.daily_limit = none
+    for edit child in team.children { child.daily_limit = none }
+  }
+
+  fixtures = random_day(edit rng, team)
+  for drafted in day.for_matches(team, fixtures[0], fixtures[1..2]).plans {
+    for period in 0..drafted.fixture.periods.size {
+      frames = drafted.frames.filter(frame => period_of(drafted.fixture, frame.minute) == period)
+      keepers = Set.of(frames.filter_map(frame => frame.lineup.keeper))
+      if keepers.size <= 1 { continue }
+      for child in team.children {
+        expect not frames.all(frame => frame.lineup.players.has(child.name))
+        expect has_limits
+          or not frames.all(frame => is_there(drafted.fixture, child.name, frame.minute))
+      }
+    }
+  }
+}
+
 test "a sheet with a stray entry is refused just when it can't be true" (seed: u32) {
   set_time_limit(120s)
   var rng = random.new(seed), team = random_changing_team(edit rng)
@@ -401,6 +427,7 @@ fn problem_with(team: Season) -> Text? {
 fn expect_behind_are_favored(seed: u32) {
   var rng = random.new(seed), team = random_team(edit rng)
   for edit child in team.children { child.daily_limit = none }
+  team.policy.keeper_per_period = each(false, true)
 
   // Some children play all of two earlier days' matches, and the rest fall behind.
   for number in [0, 2] {
@@ -458,6 +485,7 @@ fn with_copies(times: [TimeAway], from: Str, to: Str) -> List<TimeAway> {
 test "that holds of twins who are late, injured or absent together" (seed: u32) {
   set_time_limit(120s)
   var rng = random.new(seed), team = random_team(edit rng)
+  team.policy.keeper_per_period = each(false, true)
   sibling = team.children[0].name
   team.children.insert(rng.between(0, team.children.size), Child {
     ..team.children[0],

@@ -1,6 +1,6 @@
 import ./fixture { Arrival, TimeAway }
 import ./guarantee { Minutes, Policy }
-import ./helpers { at, fixture_from, four_children, match_on, played_by }
+import ./helpers { at, fixture_from, four_children, match_on, played_by, two_halves }
 import ./season { Child, PlayedMatch }
 
 fn plan_after(matches: [Text], next: Str, policy: Str = "") -> Plan {
@@ -110,6 +110,61 @@ test "keeping to the goal limit comes before giving everyone some time" {
   var team = four_children([], `, "goal_limit": 30`)
   team.policy.team_size = 1
   expect for_match(team, next).played() == [20, 30, 0, 0]
+}
+
+// The names are those of the keepers in turn, each with the time that they go in goal.
+fn Plan.keepers(self) -> Text {
+  changes = @changes().filter(change => change.substitution.keeper is not none)
+  changes.map(change => "{change.substitution.at} {change.lineup.keeper else "-"}").join(", ")
+}
+
+const one_keeper = `, "goal_limit": 20, "keeper_per_period": true`
+
+// If Ana or Ben started in goal, nobody would pass the goal limit.
+test "a keeper who can't finish the period isn't picked just to share the goal out" {
+  away = `, "absences": [{"child": "Ana", "from": "10:20"}, {"child": "Di"}]`
+  var team = four_children([], one_keeper, ", \"next\": {match_on(6, "10:00", away)}")
+  team.children[1].daily_limit = each(20, 25)
+  expect for_match(team, team.next else panic("it was given")).keepers() == "10:00 Cy"
+}
+
+test "a keeper who is injured is replaced at once, and doesn't take the goal back" {
+  away = `, "injuries": [{"child": "Ana", "from": "10:05", "until": "10:08"}],`
+    + `"arrivals": [{"child": "Ben", "at": "10:02"}],`
+    + `"absences": [{"child": "Cy"}, {"child": "Di"}]`
+  plan = plan_after([], match_on(6, "10:00", away), one_keeper)
+  expect plan.keepers() == "10:00 Ana, 10:05 Ben"
+  expect plan.played() == [37, 38, 0, 0]
+}
+
+test "if a period is longer than the daily limit, a keeper stays until they reach it" {
+  plan = plan_after([], match_on(6, "10:00"), one_keeper + `, "daily_limit": 30`)
+  expect plan.keepers().split(',').map(turn => turn.trim().first_bytes(5)) == ["10:00", "10:30"]
+  expect plan.played().sum() == 80 and plan.played().all(minutes => minutes <= 30)
+}
+
+// Ana could keep all of the first half, but then nobody would be left for the second.
+test "a full team comes before one keeper a period" {
+  next = two_halves(
+    `"ended_at": "10:35",`
+      + `"absences": [{"child": "Ben", "from": "10:10"}, {"child": "Cy"}, {"child": "Di"}]`
+  )
+  var team = four_children([], one_keeper + `, "daily_limit": 20`)
+  team.policy.team_size = 1
+  expect for_match(team, next).keepers() == "10:00 Ben, 10:10 Ana"
+}
+
+// Ana could finish the match if Ben had a turn while he is there.
+test "a keeper who could play on isn't rested to save their minutes" {
+  away = `, "arrivals": [{"child": "Ben", "at": "10:10"}],`
+    + `"absences": [{"child": "Ben", "from": "10:20"}, {"child": "Cy"}, {"child": "Di"}]`
+  var team = four_children(
+    [],
+    one_keeper + `, "daily_limit": 30`,
+    ", \"next\": {match_on(6, "10:00", away)}",
+  )
+  team.policy.team_size = 1
+  expect for_match(team, team.next else panic("it was given")).played() == [30, 0, 0, 0]
 }
 
 test "a child who has left the team isn't picked" {
