@@ -40,3 +40,12 @@ last_match = run("check").split("\n\n")[-2].splitlines()[2:]
 minutes = [int(row.split()[3]) for row in last_match]
 assert sum(minutes) == 11 * 1440, sum(minutes)
 assert 144 <= min(minutes) and max(minutes) <= DAILY_LIMIT, minutes
+
+# Nobody may play the whole period, so each keeper stays until their daily limit.
+season["policy"]["keeper_per_period"] = True
+season["matches"].pop()
+season["matches"].append(json.loads(run("plan", "--json")))
+rows = [row.split() for row in run("check").split("\n\n")[-2].splitlines()[2:]]
+assert sum(int(row[3]) for row in rows) == 11 * 1440, rows
+keepers = [row for row in rows if int(row[4]) > 0]
+assert sum(int(row[3]) < DAILY_LIMIT for row in keepers) <= 1, keepers

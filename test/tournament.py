@@ -57,3 +57,10 @@ for minutes in minutes_by_match(tournament, shown):
 all_hours = season_of(100, 200, [fixture(kickoff, 60, 1) for kickoff in range(0, 1440, 60)])
 for minutes in minutes_by_match(all_hours, run(all_hours, "day")):
     assert sum(minutes) == 11 * 60, minutes
+
+# Each of these matches is one period, which most of the children could finish.
+for season in [tournament, all_hours]:
+    season["policy"]["keeper_per_period"] = True
+    for entry in json.loads(run(season, "day", "--json")):
+        assert len(entry["starters"]) == 11, entry
+        assert not any(made.get("keeper") for made in entry["substitutions"]), entry
