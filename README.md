@@ -51,6 +51,7 @@ and lengths are whole minutes. A field marked ? may be left out.
 | `goal_credit_percent`? | How much of a minute in goal counts toward that. The default is 100 |
 | `goal_limit`? | The most minutes that a child should be in goal in one match |
 | `daily_limit`? | The most minutes that a child may play in one day |
+| `keeper_per_period`? | If true, a plan picks one keeper for each period, and `breaks` are for changing outfield players. The default is false |
 | **children** | A list of `{name, daily_limit?, joined?, left?}`. Of two daily limits, the lower applies |
 | **next**?, and each of **later**? and **matches**? | |
 | `date` | Such as `2027-03-06` |
@@ -66,6 +67,10 @@ and lengths are whole minutes. A field marked ? may be left out.
 
 `later` lists the matches after `next`, in any order. Planning refuses one that's on another date, or
 that starts before `next` or an earlier one of them has ended. `check` ignores `next` and `later`.
+
+With `keeper_per_period`, the goal limit gives way when a period is longer than it. A keeper who is
+injured, leaves or reaches a daily limit is still replaced at once, and the new one stays for the rest of
+the period. A plan avoids that where it can, unless more places would be empty. `check` ignores the field.
 
 A match is refused if its `ended_at`, or a time in a stoppage, an arrival, an injury or an absence, is
 more than 8 hours before its kickoff, as `1:40` would be if it were typed for `13:40`. For something
@@ -118,6 +123,8 @@ Proved of every plan, for a match by itself or for each match of a day:
 - Nobody is picked beyond their own or the league's daily limit, counting the minutes that the team
   sheets of that day's played matches give them, and their minutes in all of the day's plans.
 - Between the permitted breaks, a child who could play on is never taken off, or out of goal.
+- With `keeper_per_period`, a keeper who could play on stays in goal until the period ends, through any
+  break or stoppage. That the plan picks a keeper who can finish the period is only tested.
 - Making the plan's changes at their times, or following its team sheet, gives exactly those lineups.
   Each change names just who comes off, who comes on and any new keeper, and says rightly whether it's
   at a break.
@@ -133,8 +140,8 @@ Proved of every report:
   for the minutes that a plan shows too.
 
 Proved of the parts. That the rest of a report is put together from them is only tested:
-- The minutes of play and the breaks are exactly those that the periods, the stoppages and an early end
-  give, each once and in order.
+- The minutes of play, the breaks and the starts of periods are exactly those that the periods, the
+  stoppages and an early end give, each once and in order.
 - The check on a match's times refuses just those more than 8 hours early, and names the earliest.
 - Replaying a team sheet gives each minute of play the players and the keeper that the sheet says.
 - A match has a line for each child on the team that day. It has their minutes available, played and in
@@ -154,13 +161,17 @@ Only tested, by examples:
 - Putting planned matches in order, and refusing those that overlap.
 - Reading the file, printing and writing JSON, and refusing periods that overlap, play past midnight and unknown names.
 
-The aims in NOTES.md are only tested too: the fewest empty places and changes between breaks, the goal
-limit, and favoring those who are furthest behind. A plan comes from a search, which isn't sure to find
-the best one, and stops early on a huge match or a long day. What's proved still holds then.
+The aims in NOTES.md are only tested too: the fewest empty places, handovers of the goal and changes
+between breaks, the goal limit, and favoring those who are furthest behind. A plan comes from a search,
+which isn't sure to find the best one, and stops early on a huge match or a long day. What's proved still
+holds then.
 - On 1,500 matches of up to four children, with late, injured and absent ones and limits that run out,
   the plan is as good as the best that the rules allow. The test measures the aims with its own code.
 - So is the plan on 300 such days of two or three matches. In a trial of 10,000, the search missed on two.
   On a day of five matches for eighteen children, it often stops short of the best.
+- With `keeper_per_period`, the plan is the best on those matches and days too, cut into periods at random.
+  Random tests check that a period has one keeper if some child plays all of it or, when there are no
+  daily limits, is there for all of it.
 - A day's plan is never worse than planning and playing its matches one at a time. That's checked on
   every call, by making both plans and keeping the better. Random tests check it by their own measure.
 - On 20 matches of seven a side, whose limits leave no minute to spare, the team is kept full. On other
