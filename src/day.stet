@@ -115,6 +115,8 @@ fn in_turn(
     invariant plans.size == at
       and every done, made in plans { made.fixture == matches[done].fixture }
     invariant counts_day(so_far, season, date, plans)
+
+    // A plan is judged only by those before it, so a later one can't spoil it.
     invariant keep_rules_in_turn(season, date, plans)
 
     drafted = plan.nearest_to(wanted_in(at, so_far), season, so_far, coming)

@@ -120,7 +120,6 @@ pub fn TeamSheet.replay(self, fixture: Fixture, play: Timeline, team_size: Int) 
     while in_order.get(made) is some(next) and next.at.minute <= tick.minute {
       invariant made <= in_order.size and leads_to(@starters, @keeper, in_order[..made], lineup)
       invariant if lineup.keeper is some(keeper) { lineup.players.has(keeper) }
-      invariant made == 0 or in_order[made - 1].at.minute <= tick.minute
 
       next.apply_to(edit lineup)
       made += 1

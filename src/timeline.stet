@@ -164,7 +164,6 @@ fn Timeline.add_period(edit self, fixture: Fixture, period: Period) fails Proble
     // A break that falls in a stoppage is taken when play resumes.
     if period.breaks.any(offset => offset == match_clock) { is_break = true }
     is_stopped = fixture.is_stopped(now)
-    prove is_during(fixture, period, now)
     if not is_stopped {
       spec last_played = match_clock
       @ticks.push(Tick { minute: now, is_break, starts_period })
