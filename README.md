@@ -22,7 +22,7 @@ A plan begins like this, and goes on to show each child's minutes if it's follow
     13:25  Flo   Cy, Di, Eli    Ana, Ben  Cy, Di
     13:35  Cy    Di, Eli, Flo   -         -
 
-The next match and any `later` ones are planned together, so that a child's daily limit isn't spent
+The next match and any `later` ones are planned together, to try not to spend a child's daily limit
 before a match that needs it. `plan` shows the next match's part of that plan. `day` shows every match's,
 in order of kickoff, and then the minutes played in each of that day's matches, with what is left of
 each child's limit:
@@ -34,6 +34,7 @@ each child's limit:
 A child is **owed** the league's percentage of the minutes that they were **available**, and is
 **credited** with the minutes that they played, with time in goal counted as the league says. They are
 **short** by any difference, and stay **behind** until extra minutes in later matches make it up.
+Nobody is owed more than was left of their daily limit at the kickoff.
 
 A file of `-` is standard input. The exit code is 0 for a report, even one with shortfalls, 1 for a
 mistake in the season, 2 for a wrong command line or an unreadable file, and 3 if output was lost.
@@ -111,8 +112,12 @@ A `Season` can also be built directly. `season.read` fails with a `json.Error`, 
 
 ## What's proved, and what's tested
 
-Each proof starts from a `Season` that has been read, and covers the calls that return. That the library
-never panics is only tested.
+The proofs are about the reports and plans that the library gives for a season that has been read. That a
+season with no mistakes is accepted, and that the library never panics, are only tested.
+
+They take the records at their word. A child is away only as that match lists, and isn't counted as playing
+then, even if the team sheet has them on. So if a child comes back from an injury that has no `until`,
+their later minutes in that match don't count toward their daily limit.
 
 Proved of every plan, for a match by itself or for each match of a day:
 - Each minute of play has a lineup, and no other minute does, so nobody is picked during a stoppage.
@@ -120,33 +125,32 @@ Proved of every plan, for a match by itself or for each match of a day:
   It's short only if everyone on the team who is there and has minutes left that day is on the field.
   That it spends the daily limits so as to keep the team full to the end is only tested.
 - Nobody is picked who isn't on the team that day, has yet to arrive, is injured or is absent.
-- Nobody is picked beyond their own or the league's daily limit, counting the minutes that the team
-  sheets of that day's played matches give them, and their minutes in all of the day's plans.
+- Nobody is picked beyond their own or the league's daily limit, counting that day's played matches and
+  all of the day's plans.
 - Between the permitted breaks, a child who could play on is never taken off, or out of goal.
 - With `keeper_per_period`, a keeper who could play on stays in goal until the period ends, through any
   break or stoppage. That the plan picks a keeper who can finish the period is only tested.
 - Making the plan's changes at their times, or following its team sheet, gives exactly those lineups.
   Each change names just who comes off, who comes on and any new keeper, and says rightly whether it's
   at a break.
-- Neither its match nor a played one has a time that the 8-hour limit refuses.
-- A plan is refused only if the checks on the season or the fixtures find a mistake.
+- Neither its match nor a played one breaks the rule above on times over 8 hours before the kickoff.
+- A plan is never refused for being hard to make, but only when the checks on the matches refuse one.
 - A day has a plan for the next match and one for each later match, and they are all on the same date.
 
 Proved of every report:
-- A child's minutes for a day on the team are those minutes of play, in all of that day's matches, in
-  which they were there and the team sheet had them on.
-- None of its matches has a time that the 8-hour limit refuses.
+- A child's total for a day is the minutes of play in which they were there and a team sheet had them on.
+- None of its matches breaks the 8-hour rule.
 - In any minute in which a child is counted as playing, exactly one is counted as in goal. That goes
   for the minutes that a plan shows too.
 
-Proved of the parts. That the rest of a report is put together from them is only tested:
+Proved of the parts. That the other figures in a report or a plan come from them is only tested:
 - The minutes of play, the breaks and the starts of periods are exactly those that the periods, the
   stoppages and an early end give, each once and in order.
 - The check on a match's times refuses just those more than 8 hours early, and names the earliest.
 - Replaying a team sheet gives each minute of play the players and the keeper that the sheet says.
 - A match has a line for each child on the team that day. It has their minutes available, played and in
   goal, none of which count time away. What's owed, credited, short and over a limit follows from those
-  by the policy, with no rounding.
+  by the policy and what was left of their daily limit, with no rounding.
 - Being available for less time never adds to a shortfall for the same minutes played. One match changes
   how far behind a child is as the policy says, and missing it changes nothing.
 
@@ -162,16 +166,18 @@ Only tested, by examples:
 - Reading the file, printing and writing JSON, and refusing periods that overlap, play past midnight and unknown names.
 
 The aims in NOTES.md are only tested too: the fewest empty places, handovers of the goal and changes
-between breaks, the goal limit, and favoring those who are furthest behind. A plan comes from a search,
-which isn't sure to find the best one, and stops early on a huge match or a long day. What's proved still
-holds then.
+between breaks, the goal limit, giving each child their share, and favoring those who are furthest behind.
+A plan comes from a search, which isn't sure to find the best one, and stops early on a huge match or a
+long day. What's proved still holds then.
 - On 1,500 matches of up to four children, with late, injured and absent ones and limits that run out,
   the plan is as good as the best that the rules allow. The test measures the aims with its own code.
 - So is the plan on 300 such days of two or three matches. In a trial of 10,000, the search missed on two.
-  On a day of five matches for eighteen children, it often stops short of the best.
 - With `keeper_per_period`, the plan is the best on those matches and days too, cut into periods at random.
   Random tests check that a period has one keeper if some child plays all of it or, when there are no
   daily limits, is there for all of it.
+- With a dozen or more children and three or more matches, the search often misses. It can use up a
+  child's daily limit early, and give them little or none of a later match. Short doesn't show that,
+  so look at the table that `day` prints. REVIEWS.md has an example.
 - A day's plan is never worse than planning and playing its matches one at a time. That's checked on
   every call, by making both plans and keeping the better. Random tests check it by their own measure.
 - On 20 matches of seven a side, whose limits leave no minute to spare, the team is kept full. On other
