@@ -62,3 +62,75 @@ README.md or NOTES.md allows each of these, but each could hurt.
 6. **Planning slows down with a break every minute,** as for rolling substitutions. With
    `keeper_per_period`, the slowest days took 22 to 26 s, for eight or nine children. Five 40-minute
    matches for eighteen, with a limit of 120, took 9 s, against the ticket's "a few seconds at most".
+
+## 2027-01-08, at 39a849d
+
+The bug and the questions above still stand, and aren't repeated.
+
+### Tried
+- 3,400 random matches and days of real sizes, most after a few weeks of uneven matches, with partial
+  credit for goal, running clocks and early ends. A separate search found a plan to compare on 2,800, and
+  on 460 more days with tight limits. It never did better on empty places, handovers, changes between
+  breaks or the goal limit. On single matches it did better on shares just once, by 2 minutes. On
+  days with tight limits it often did, as in the bug above.
+- 2,400 matches and days, asking whether a child who was further behind, and hasn't caught up, is credited
+  with less than one who is otherwise alike. That never happened in a single match. It did on 14 days,
+  which led to the bug below.
+- Ten seasons of twelve weeks, with each plan fed back as a played match, and with children who join,
+  leave, are always late or have their own limit. Behind matched a separate model, and the goal went round.
+- The tickets' "as before": 600 seasons got the same output from `day` as at e8d7109, and those with one
+  match the same from `plan` as at 601f30a.
+- Wrong, repeated and null fields inside a played match, odd numbers, dates and times, a byte order mark,
+  control characters in names and the largest `team_size`. Nothing panicked or was misread.
+- 72 matches and days that can't be kept full, in a release build. The slowest took 24 s, as in 6 above.
+
+### Bug: a day's plan credits the child who is furthest behind least, by using up their limit in goal
+Ten children play five a side. Each is promised 60%, time in goal counts half, and the daily limit is 50.
+Ana sat out last week and is 24 minutes behind. Everyone else is 4 behind. There are two matches today.
+
+```sh
+python3 - <<'END' | tmp/main day -
+import json
+names = "Ana Ben Cy Di Eli Flo Gus Hal Ivy Jo".split()
+half = lambda start: {"start": start, "minutes": 20, "breaks": [10]}
+match = lambda date, h: {"date": date, "periods": [half(f"{h}:00"), half(f"{h}:25")]}
+sheet = {"starters": names[1:6], "keeper": "Ben",
+         "substitutions": [{"at": "10:25", "off": names[2:6], "on": names[6:]}]}
+policy = {"team_size": 5, "guarantee_percent": 60, "goal_credit_percent": 50, "daily_limit": 50}
+print(json.dumps({"policy": policy, "children": [{"name": name} for name in names],
+                  "matches": [match("2027-02-27", 10) | sheet],
+                  "next": match("2027-03-06", 9), "later": [match("2027-03-06", 11)]}))
+END
+```
+
+- **Right answer:** there isn't enough time for every share, but Ana should be credited with no less than
+  a child who is otherwise alike. SPEC.md favors those furthest behind, and the tournament ticket says
+  "Using up a child's limit early mustn't pass for fairness". Giving her Ben's day, and him hers, is
+  just as good on every aim above helping those behind, and `check` accepts it.
+- **What it did:** Ana keeps goal for all 40 minutes of the first match, and plays 10 of the second, where
+  her Owed is 10 and her Short is `-`. She plays the most, but is credited with 30. Nobody gets less, and
+  five get 40. Whichever of the ten sat out last week gets that day. With a limit of 80, she gets 40.
+
+This isn't the search missing, as in the last review. By NOTES.md's "How far behind they are is what `check`
+would show", this plan is the better one: Ana ends 28 behind with 30 minutes credited, and would end 32
+behind with 40. So that line is in question too. In 26 of 648 days of two or three matches with a limit,
+the one who was furthest behind was credited with less than another. All 26 had less than full credit
+for goal.
+
+### For the owner to decide
+1. **A day's plan picks a child who the file says is still injured.** `next` is at 09:00 and lists Ben as
+   injured `until` `15:00`. `day` gives him 30 minutes of the 11:00 match, without a word. It's the same if
+   he is absent until 15:00, or arrives at 12:00. NOTES.md says that an injury belongs to one match. Should
+   a time that reaches into a later match count there too, or be refused?
+2. **A new daily limit rewrites the past.** Flo played 5 of 40 minutes for three weeks, and is 45 behind.
+   Give her a limit of 10 for her next match, and she is 15 behind. A child who played those matches in
+   full, and gets that limit, is shown as 30 minutes over it in each. Likewise, lowering `team_size` for
+   one tournament has the earlier matches refused. Should limits and the policy have dates?
+3. **The 8-hour rule misses the 12-hour clock at an early kickoff.** At 09:00, Ben is absent until `1:00`,
+   meaning 13:00. That's accepted, and the plan gives him 30 minutes. So it does at 08:30, if he arrives at
+   `1:00`.
+4. **A slip in `ended_at` can still erase a played match.** A 13:00 match with starters, no substitutions
+   and an `ended_at` of `12:40` for `13:40` is taken as called off, so it counts toward nobody's daily
+   limit. Refuse a called-off match that has starters?
+5. **`check` doesn't quite ignore `next`,** as README.md says it does. With a `start` of `TBD` there, no
+   periods or a break outside its period, there is no report. The message does name the field.
