@@ -1,10 +1,7 @@
 # Notes
 
 ## Open questions
-- With `keeper_per_period`, is a full team worth a second keeper in a period? It's read as yes, so far as
-  the choice of keeper goes: a plan starts a keeper who can't finish the period if that leaves fewer
-  places empty. But a keeper who could play on is never rested at a break to save their minutes, so when
-  the daily limits leave almost nothing to spare, a team can end short where rotating would fill it.
+None.
 
 ## Rules that must always hold
 1. A drafted lineup has the right number of players and exactly one goalkeeper when enough children
@@ -39,6 +36,9 @@
 - With `keeper_per_period`, rules 1 and 2 still come first. A keeper who is injured, leaves or reaches a
   daily limit is replaced at once. The new keeper stays for the rest of the period, even if the first
   comes back.
+- With `keeper_per_period`, a plan starts a keeper who can't finish the period if that leaves fewer
+  places empty. But a keeper who could play on is never rested at a break to save their minutes, so when
+  the daily limits leave almost nothing to spare, a team can end short where rotating would fill it.
 - A plan's aims, from the most important: leave the fewest places empty; with `keeper_per_period`, hand
   the goal over the fewest times within periods; make the fewest changes between breaks; keep to the
   goal limit in each match; give everyone who has a share of a match some of it; leave the fewest
