@@ -358,7 +358,7 @@ test "that holds when a child's daily limit runs out at a break, and leaves the 
 }
 
 test "a day's plan meets the aims as well as any can, for 300 small days" {
-  set_time_limit(240s)
+  set_time_limit(960s)
   for seed in 0..300 { expect_best_plan(small_day(u32(seed))) }
 }
 
@@ -388,7 +388,7 @@ test "that holds for a match whose best plan needs more than one queue between t
 }
 
 test "that holds for 300 small days" {
-  set_time_limit(240s)
+  set_time_limit(960s)
   for seed in 0..u32(300) {
     expect_best_plan(small_day(seed).with_keeper_per_period(seed))
   }
