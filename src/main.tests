@@ -455,3 +455,23 @@ test "keeper_per_period has to be true or false" with scenarios {
     }
   })
 }
+
+test "a match is refused if an earlier one has a child away who is available in it" with scenarios {
+  (command, input, away) = each(
+    ("day -", "still_injured.json", "Ben away until 15:00"),
+    ("plan -", "still_injured.json", "Ben away until 15:00"),
+    ("check -", "yet_to_arrive.json", "Cy away until 11:01"),
+  )
+  with_tool(() => {
+    expect run_command(command, input: case_file(input))
+      == refusal("11:00", "an earlier match has {away}, so list that here too")
+  })
+}
+
+test "check accepts time away that is over, has no end, is listed again or only reaches next"
+    with scenarios {
+  with_tool(() => {
+    expect run_command("check -", input: case_file("back_in_time.json"))
+      == CommandResult { stdout: case_file("back_in_time.check.txt") }
+  })
+}

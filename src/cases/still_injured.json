@@ -1,0 +1,21 @@
+{
+  "policy": {"team_size": 2, "guarantee_percent": 50},
+  "children": [{"name": "Ana"}, {"name": "Ben"}, {"name": "Cy"}],
+  "next": {
+    "date": "2027-03-06",
+    "periods": [
+      {"start": "09:00", "minutes": 20, "breaks": [10]},
+      {"start": "09:25", "minutes": 20, "breaks": [10]}
+    ],
+    "injuries": [{"child": "Ben", "until": "15:00"}]
+  },
+  "later": [
+    {
+      "date": "2027-03-06",
+      "periods": [
+        {"start": "11:00", "minutes": 20, "breaks": [10]},
+        {"start": "11:25", "minutes": 20, "breaks": [10]}
+      ]
+    }
+  ]
+}
