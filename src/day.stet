@@ -41,6 +41,14 @@ pub fn for_matches(season: Season, next: Fixture, later: [Fixture]) -> Day fails
   // No child who is picked ends the day over a daily limit.
   claim if succeeds { keep_daily_limits(season, next.date, result.plans) }
 
+  // No child is picked while an earlier match, played or planned, says that they aren't back yet.
+  claim if succeeds {
+    every drafted in result.plans {
+      (every played in season.matches { drafted.waits_for_returns_in(played.fixture.value) })
+        and every other in result.plans { drafted.waits_for_returns_in(other.fixture) }
+    }
+  }
+
   before = report.check(season)
   matches = upcoming.of_day(season, before, next, later)
   var plans = one_at_a_time(season, before, matches)

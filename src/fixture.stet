@@ -112,6 +112,22 @@ pub fn Fixture.is_available(self, child: Str, minute: Int) -> Bool {
     and not @absences.any(absence => absence.covers(child, minute))
 }
 
+// Whether this match has the child away in that minute of a later one that day. Time away that has
+// no end belongs to its own match alone.
+pub spec fn Fixture.keeps_out_of(self, later: Fixture, child: Str, minute: Int) -> Bool {
+  has_yet_to_arrive = any arrival in @arrivals {
+    arrival.child == child and minute < arrival.at.minute < 24 * 60
+  }
+
+  has_yet_to_return = any away in @injuries + @absences {
+    away.child == child and away.from.minute <= minute < away.until.minute < 24 * 60
+  }
+
+  @date == later.date
+    and @kickoff().minute <= later.kickoff().minute
+    and (has_yet_to_arrive or has_yet_to_return)
+}
+
 fn TimeAway.covers(self, child: Str, minute: Int) -> Bool {
   @child == child and @from.minute <= minute < @until.minute
 }

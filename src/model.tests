@@ -67,7 +67,7 @@ fn end_of(fixture: Fixture) -> Int {
 
 fn kickoff_of(fixture: Fixture) -> Int { fixture.periods[0].start.minute }
 
-fn squad_for(team: Season, fixture: Fixture) -> List<Text> {
+pub fn squad_for(team: Season, fixture: Fixture) -> List<Text> {
   var names = List<Text>()
   for child in team.children {
     if child.joined is some(first) and fixture.date < first { continue }

@@ -51,6 +51,9 @@ pub fn for_match(season: Season, fixture: Fixture) -> Plan fails BadMatch {
   claim if succeeds { identical(result.before, report.check(season)) }
   claim if succeeds { result.fixture == fixture and result.keeps_rules(season) }
   claim if succeeds { result.ticks == timeline.of(fixture).ticks }
+  claim if succeeds {
+    every played in season.matches { result.waits_for_returns_in(played.fixture.value) }
+  }
 
   // With the day's earlier matches, no child who is picked goes over a daily limit.
   claim if succeeds {
@@ -131,6 +134,13 @@ pub spec fn Plan.keeps_rules(self, season: Season) -> Bool {
     and @is_full_when_possible(season)
     and @waits_for_breaks(season)
     and if season.policy.keeper_per_period { @keeper_waits_for_intervals(season) }
+}
+
+// Nobody is picked before the time that the other match, if it's earlier, gives for their return.
+pub spec fn Plan.waits_for_returns_in(self, other: Fixture) -> Bool {
+  every frame in @frames {
+    every child in frame.lineup.players { not other.keeps_out_of(@fixture, child, frame.minute) }
+  }
 }
 
 // No minute of play goes without a lineup, and the breaks and periods are the fixture's.
