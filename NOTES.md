@@ -20,6 +20,7 @@ None.
     one at a time.
 11. With `keeper_per_period`, a plan never rotates the goal within a period just to share it out. A keeper
     who could play on stays in goal until the period ends.
+12. No plan picks a child before a return time that an earlier match that day gives for their time away.
 
 ## Other rules
 - A fair share is a percentage, set by the league, of the minutes that each child was available. So a
@@ -61,7 +62,11 @@ None.
 - A plan saves minutes for the matches in `later` only by resting a child while another takes the place.
 - A child who is injured or absent isn't playing, even if the team sheet has them on the field. If
   they return and were never taken off, they are playing again.
-- An injury belongs to one match. A child who is still hurt has to be listed in the next one too.
+- Time away reaches a later match only between its `from` and its `until`. An arrival at `24:00` is time
+  away until `24:00`, so it belongs to its own match alone.
+- Which match is earlier goes by the kickoff. At the same kickoff, it's the one that was called off.
+  So planning can refuse a played match, for what an earlier, called-off planned one says.
+- A child who isn't on the team that day needn't be listed again in a later match.
 - Substitutions in a played match may be at any time during it, and a team may have played short. Too
   many players, or nobody in goal, is refused. That goes by the sheet alone, so an injured child has to
   be taken off before another can have their place.

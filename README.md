@@ -78,6 +78,11 @@ more than 8 hours before its kickoff, as `1:40` would be if it were typed for `1
 that really happened earlier, write the kickoff's time. An injury or absence may still have no `from`,
 or be from `00:00`, which both mean from the start of the day.
 
+A match is refused if it has a child available in a minute of play when an earlier match that day, even a
+called-off one, has them injured, absent or yet to arrive. List that time away in both. Time away with no
+`until`, or until `24:00`, belongs to its own match alone. `check` compares the played matches, and
+planning compares them all.
+
 A played match is refused if, in any minute of play, its keeper is injured, absent or yet to arrive
 while another child on the field is there. Name the new `keeper` in a substitution at that minute, or
 after a stoppage or an interval, by the time that play resumes.

@@ -8,6 +8,7 @@ import ./plan { Plan }
 import ./problem { BadMatch }
 import ./proposal
 import ./report { MatchReport, Report, place_in_season }
+import ./returns
 import ./season { PlayedMatch, Season, played_on }
 import ./upcoming { Upcoming }
 
@@ -57,6 +58,15 @@ pub fn for_matches(season: Season, next: Fixture, later: [Fixture]) -> Day fails
   if matches.count(coming => coming.play.ticks.size > 0) > 1 {
     joint = together(season, before, matches)
     if outcome_of(season, joint) < outcome_of(season, plans) { plans = joint }
+  }
+
+  prove every at, drafted in plans { drafted.fixture == matches[at].fixture }
+  prove every drafted in plans {
+    every other: Fixture {
+      if returns.agree(season, other, drafted.fixture) { drafted.waits_for_returns_in(other) }
+    }
+  } by {
+    plan.only_those_back_are_picked(drafted, season)
   }
 
   Day { plans, matches: played_or_planned(season, before, plans) }

@@ -1,7 +1,7 @@
 // What is known about a match apart from who plays: its periods, its stoppages and who is away.
 import json { Json }
 import time
-import ./clock { Length, Time, end_of_day, start_of_day }
+import ./clock { Length, Minute, Time, end_of_day, start_of_day }
 import ./problem { Problem }
 
 // A time that is further than this before the kickoff is taken for one on the 12-hour clock.
@@ -128,7 +128,23 @@ pub spec fn Fixture.keeps_out_of(self, later: Fixture, child: Str, minute: Int) 
     and (has_yet_to_arrive or has_yet_to_return)
 }
 
-fn TimeAway.covers(self, child: Str, minute: Int) -> Bool {
+// The late arrivals, injuries and absences that give a time for the child's return.
+pub fn Fixture.time_away_with_end(self) -> List<TimeAway> {
+  claim every later: Fixture {
+    every child: Text {
+      every minute: Minute {
+        if @keeps_out_of(later, child, minute) {
+          any away in result { away.covers(child, minute) }
+        }
+      }
+    }
+  }
+
+  late = @arrivals.map(arrival => TimeAway { child: arrival.child, until: arrival.at })
+  (late + @injuries + @absences).filter(away => away.until != end_of_day)
+}
+
+pub fn TimeAway.covers(self, child: Str, minute: Int) -> Bool {
   @child == child and @from.minute <= minute < @until.minute
 }
 

@@ -84,7 +84,7 @@ test "a plan's own entry is accepted, whatever its times and the day's other mat
   for _ in 0..10 {
     (drawn, _) = fixture_with_times(edit rng, 450 + rng.below(20) * 5)
     drafted = plan.for_match(team, drawn) catch BadMatch {
-      problem: :too_early(_) | :before_last_match_ended,
+      problem: :too_early(_) | :before_last_match_ended | :still_away(_, _),
       ..,
     } {
       continue

@@ -9,6 +9,7 @@ import ./lineup { Frame, Lineup, empty_field }
 import ./problem { BadMatch }
 import ./proposal
 import ./report { MatchReport, Report }
+import ./returns
 import ./season { Child, PlayedMatch, Season, played_on }
 import ./sheet { Substitution, TeamSheet, leads_to }
 import ./tally
@@ -37,7 +38,8 @@ pub fn for_match(season: Season, fixture: Fixture) -> Plan fails BadMatch {
   // It refuses only a mistake in the records, and never because a plan is hard to make.
   claim if report.check(season) returns so_far
       and timeline.of(fixture) returns minutes
-      and so_far.check_can_follow(season, fixture, minutes) succeeds {
+      and so_far.check_can_follow(season, fixture, minutes) succeeds
+      and returns.check(season, [fixture]) succeeds {
     succeeds
   }
 
@@ -67,6 +69,7 @@ pub fn for_match(season: Season, fixture: Fixture) -> Plan fails BadMatch {
 
   before = report.check(season)
   coming = upcoming.of(season, before, fixture)
+  returns.check(season, [fixture])
   nearest_to(proposal.make(season, before, [coming])[0], season, before, coming)
 }
 

@@ -18,6 +18,7 @@ pub type Problem =
   | before_planned_match_ended
   | on_another_day
   | not_on_team(child: Text)
+  | still_away(child: Text, until: Time)
   | outside_match(at: Time)  // A substitution is before the kickoff or after the end.
   | already_on(child: Text, at: Time)
   | not_on(child: Text, at: Time)
@@ -36,6 +37,8 @@ pub Problem is Shown {
       :before_planned_match_ended => "it starts before another planned match has ended"
       :on_another_day => "it isn't on the same day as the next match"
       :not_on_team(child) => "{child} isn't on the team that day"
+      :still_away(child, until) =>
+        "an earlier match has {child} away until {until}, " + "so list that here too"
       :outside_match(at) => "the substitution at {at} isn't during the match"
       :already_on(child, at) => "{child} is already on the field at {at}"
       :not_on(child, at) => "{child} isn't on the field at {at}"

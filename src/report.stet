@@ -7,6 +7,7 @@ import ./fixture { Fixture }
 import ./guarantee { Minutes, Policy }
 import ./lineup { Frame }
 import ./problem { BadMatch, Problem }
+import ./returns
 import ./season { Child, PlayedMatch, Season, played_on }
 import ./sheet { only_named_children_play }
 import ./tally { Tally }
@@ -53,6 +54,7 @@ pub fn check(season: Season) -> Report fails BadMatch {
     report.add_played(season, played) catch problem { fail blame(played.fixture.value, problem) }
   }
 
+  returns.check(season, [])
   report
 }
 

@@ -3,6 +3,7 @@ import ./clock { start_of_day }
 import ./fixture { Fixture }
 import ./problem { BadMatch }
 import ./report { Report, blame, place_in_season }
+import ./returns
 import ./season { Season }
 import ./timeline { Timeline }
 
@@ -31,6 +32,14 @@ pub fn of_day(season: Season, before: Report, next: Fixture, later: [Fixture]) -
       and every coming in result { coming.fixture.date == next.date }
   }
 
+  claim if succeeds {
+    every coming in result {
+      (every played in season.matches {
+        returns.agree(season, played.fixture.value, coming.fixture)
+      }) and every other in result { returns.agree(season, other.fixture, coming.fixture) }
+    }
+  }
+
   in_order = [next] + later.sorted_by(place_in_season)
   var matches = List<Upcoming>(), last_end = start_of_day
   for done, fixture in in_order {
@@ -51,6 +60,7 @@ pub fn of_day(season: Season, before: Report, next: Fixture, later: [Fixture]) -
     matches.push(checked)
   }
 
+  returns.check(season, in_order)
   matches
 }
 

@@ -57,3 +57,10 @@ proof fn sheet_gives(written: TeamSheet, changes: [Change], frame: Frame) {
     written.made_by(frame.minute),
   )
 }
+
+pub proof fn only_those_back_are_picked(drafted: Plan, season: Season) {
+  require drafted.keeps_rules(season)
+  claim every other: Fixture {
+    if returns.agree(season, other, drafted.fixture) { drafted.waits_for_returns_in(other) }
+  }
+}
