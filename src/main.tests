@@ -475,3 +475,19 @@ test "check accepts time away that is over, has no end, is listed again or only 
       == CommandResult { stdout: case_file("back_in_time.check.txt") }
   })
 }
+
+test "a substitution that brings on a child who is away is refused" with scenarios {
+  command = each("check -", "plan -", "day -")
+  with_tool(() => {
+    expect run_command(command, input: case_file("no_until.json"))
+      == refusal("09:00", "Ben comes on at 09:10, but isn't available")
+  })
+}
+
+test "a child may start or stay on while away, and come on if they're back as play resumes"
+    with scenarios {
+  with_tool(() => {
+    expect run_command("check -", input: case_file("back_at_half_time.json"))
+      == CommandResult { stdout: case_file("back_at_half_time.check.txt") }
+  })
+}
