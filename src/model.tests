@@ -171,12 +171,27 @@ test "every plan keeps the rules, and every report matches the model" (seed: u32
   }
 }
 
+// Each child who is brought on, and when, if they are away in the first minute of play from then.
+fn entrances_while_away(fixture: Fixture, sheet: TeamSheet) -> List<(Text, Time)> {
+  in_play = minutes_of_play(fixture).map(((minute, _)) => minute)
+  var entrances = List<(Text, Time)>()
+  for made in sheet.substitutions {
+    first = in_play.first_where(minute => minute >= made.at.minute) else continue
+    for name in made.on {
+      if not is_there(fixture, name, first) { entrances.push((name, made.at)) }
+    }
+  }
+
+  entrances
+}
+
 // Follows any sheet by the watch, and returns the squad's minutes, or none if it can't be true.
 pub fn read_sheet(team: Season, fixture: Fixture, sheet: TeamSheet) -> Map<Text, Tally>? {
   squad = squad_for(team, fixture)
   (kickoff, end) = (kickoff_of(fixture), end_of(fixture))
   in_play = minutes_of_play(fixture).map(((minute, _)) => minute)
   if sheet.substitutions.any(made => not kickoff <= made.at.minute <= end) { return none }
+  if not entrances_while_away(fixture, sheet).is_empty() { return none }
 
   start = Substitution { at: Time { minute: kickoff }, on: sheet.starters, keeper: sheet.keeper }
   entries = [start] + sheet.substitutions
@@ -252,10 +267,14 @@ fn add_match(
   })
 }
 
-// Its only possible mistake is a keeper who is away.
+// Its only possible mistakes are a keeper or a substitute who is away.
 fn careless_sheet(edit rng: random.Rng, team: Season, fixture: Fixture) -> TeamSheet {
   squad = squad_for(team, fixture)
   random_sheet(edit rng, squad, team.policy.team_size, kickoff_of(fixture), end_of(fixture))
+}
+
+fn in_time_order(sheet: TeamSheet) -> TeamSheet {
+  TeamSheet { ..sheet, substitutions: sheet.substitutions.sorted_by(made => made.at.minute) }
 }
 
 // A sheet's keeper in one minute of play. If they are away, `stand_in` is any child who is playing.
@@ -263,11 +282,7 @@ data Goal { at: Time, keeper: Text?, stand_in: Text? }
 
 fn goal_by_minute(team: Season, fixture: Fixture, sheet: TeamSheet) -> List<Goal> {
   names = squad_for(team, fixture)
-  in_order = TeamSheet {
-    ..sheet,
-    substitutions: sheet.substitutions.sorted_by(made => made.at.minute),
-  }
-
+  in_order = in_time_order(sheet)
   minutes_of_play(fixture).map(((minute, _)) => {
     keeper: Text? = names.first_where(name => is_keeper(in_order, name, minute))
     playing =
@@ -294,8 +309,32 @@ fn with_stand_ins(team: Season, fixture: Fixture, sheet: TeamSheet) -> TeamSheet
   complete
 }
 
+// Has each substitute wait until they are there, which changes nobody's minutes.
+fn with_substitutes_waiting(team: Season, fixture: Fixture, sheet: TeamSheet) -> TeamSheet {
+  if entrances_while_away(fixture, sheet).is_empty() { return sheet }
+  in_order = in_time_order(sheet)
+  var rewritten = TeamSheet { ..sheet, substitutions: [] }, before = copy sheet.starters
+  for (minute, _) in minutes_of_play(fixture) {
+    after = squad_for(team, fixture).filter(
+      name => is_on(in_order, name, minute)
+        and (before.has(name) or is_there(fixture, name, minute))
+    )
+    rewritten.substitutions.push(Substitution {
+      at: Time { minute },
+      off: before.filter(name => not after.has(name)),
+      on: after.filter(name => not before.has(name)),
+      keeper: after.first_where(name => is_keeper(in_order, name, minute)) else after.first(),
+    })
+
+    before = after
+  }
+
+  rewritten
+}
+
 pub fn sheet_by_hand(edit rng: random.Rng, team: Season, fixture: Fixture) -> TeamSheet {
-  with_stand_ins(team, fixture, careless_sheet(edit rng, team, fixture))
+  careless = careless_sheet(edit rng, team, fixture)
+  with_substitutes_waiting(team, fixture, with_stand_ins(team, fixture, careless))
 }
 
 test "a season kept by hand matches the model, and plans made from it keep the rules" (seed: u32) {
@@ -401,7 +440,9 @@ test "a sheet with a stray entry is refused just when it can't be true" (seed: u
   }
 }
 
-test "a sheet is refused just when its keeper is away while others play" (seed: u32) {
+test "a sheet is refused just when a substitute is away, or its keeper is while others play" (
+  seed: u32,
+) {
   set_time_limit(120s)
   var rng = random.new(seed), team = random_changing_team(edit rng)
   for _ in 0..5 {
@@ -412,6 +453,9 @@ test "a sheet is refused just when its keeper is away while others play" (seed: 
     if first is some(Goal { at, keeper: some(keeper), .. }) {
       expect read_sheet(team, fixture, sheet) is none
       expect problem_with(team) == "{keeper} is in goal at {at}, but isn't available"
+    } else if entrances_while_away(fixture, sheet).first() is some((name, at)) {
+      expect read_sheet(team, fixture, sheet) is none
+      expect problem_with(team) == "{name} comes on at {at}, but isn't available"
     } else {
       expect read_sheet(team, fixture, sheet)?.values()
         == report.check(team).matches[0].lines.map(line => line.tally)

@@ -44,6 +44,10 @@ pub fn check(season: Season) -> Report fails BadMatch {
     every played in season.matches { played.fixture.value.has_plausible_times() }
   }
 
+  claim if succeeds {
+    every played in season.matches { played.counts_substitutes() }
+  }
+
   standings = Map.of(season.children, child => (child.name, Standing {}))
   var report = Report { matches: [], standings }
   in_order = season.matches.sorted_by(played => place_in_season(played.fixture.value))

@@ -41,6 +41,13 @@ pub spec fn PlayedMatch.played_by(self, child: Text) -> Int {
     .count(minute => @fixture.value.is_there(child, minute) and @sheet.value.has_on(child, minute))
 }
 
+// No substitution puts a child on the field whose minutes there wouldn't start to count.
+pub spec fn PlayedMatch.counts_substitutes(self) -> Bool {
+  every made in @sheet.value.substitutions {
+    made.brings_on_those_there(@fixture.value, timeline.minutes_of_play(@fixture.value))
+  }
+}
+
 // A child's minutes in all of one day's matches.
 pub spec fn played_on(matches: [PlayedMatch], date: time.Date, child: Text) -> Int {
   matches.sum(played => if played.fixture.value.date == date { played.played_by(child) } else { 0 })

@@ -76,6 +76,15 @@ pub spec fn keeper_after(first: Text?, made: [Substitution]) -> Text? {
   if keeper is some(child) and last.off.has(child) { none } else { keeper }
 }
 
+// Each child who is brought on is there for the next of those minutes of play, so it counts for them.
+pub spec fn Substitution.brings_on_those_there(self, fixture: Fixture, minutes: [Int]) -> Bool {
+  every now, minute in minutes {
+    if @at.minute <= minute and (now == 0 or minutes[now - 1] < @at.minute) {
+      every child in @on { fixture.is_there(child, minute) }
+    }
+  }
+}
+
 // Returns the lineup for each minute of play.
 pub fn TeamSheet.replay(self, fixture: Fixture, play: Timeline, team_size: Int) -> List<Frame>
     fails Problem {
@@ -90,6 +99,10 @@ pub fn TeamSheet.replay(self, fixture: Fixture, play: Timeline, team_size: Int) 
 
   claim if succeeds {
     every frame in result { is_goal_kept(frame, fixture) }
+  }
+
+  claim if succeeds {
+    every substitution in @substitutions { substitution.brings_on_those_there(fixture, play.minutes()) }
   }
 
   for substitution in @substitutions {
