@@ -71,6 +71,8 @@ None.
   many players, or nobody in goal, is refused. That goes by the sheet alone, so an injured child has to
   be taken off before another can have their place.
 - When a sheet is refused because its keeper is away, the first such minute of play is named.
+- A substitute who is away is refused even if they come on at the kickoff, or go off again before play
+  resumes. One who comes on after the last minute of play is accepted.
 - A break that falls in a stoppage is taken when play resumes. A stoppage doesn't start a new period.
 - `keeper_per_period` only affects planning. A played match may have changed its keeper at any time.
 - A match has to end by midnight. Matches can't overlap, and the next one has to follow all the rest.

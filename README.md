@@ -87,6 +87,9 @@ A played match is refused if, in any minute of play, its keeper is injured, abse
 while another child on the field is there. Name the new `keeper` in a substitution at that minute, or
 after a stoppage or an interval, by the time that play resumes.
 
+It's also refused if a substitution brings on a child who is away in the first minute of play from its
+time on. An outfield player who starts or stays on while away is accepted.
+
 ## The library
 
 Every module in src/ but main.stet is the library, and does no input or output. A module beside them

@@ -25,6 +25,7 @@ pub type Problem =
   | too_many_players(at: Time)
   | no_keeper(at: Time)
   | keeper_away(child: Text, at: Time)
+  | substitute_away(child: Text, at: Time)
 
 pub Problem is Shown {
   fn text(self) -> Text {
@@ -45,6 +46,7 @@ pub Problem is Shown {
       :too_many_players(at) => "there are too many players on the field at {at}"
       :no_keeper(at) => "nobody is in goal at {at}"
       :keeper_away(child, at) => "{child} is in goal at {at}, but isn't available"
+      :substitute_away(child, at) => "{child} comes on at {at}, but isn't available"
     }
   }
 }

@@ -54,6 +54,7 @@ pub fn check(season: Season) -> Report fails BadMatch {
   for done, played in in_order {
     invariant report.adds_up(season.children, in_order[..done])
     invariant every earlier in in_order[..done] { earlier.fixture.value.has_plausible_times() }
+    invariant every earlier in in_order[..done] { earlier.counts_substitutes() }
 
     report.add_played(season, played) catch problem { fail blame(played.fixture.value, problem) }
   }

@@ -76,7 +76,8 @@ pub spec fn keeper_after(first: Text?, made: [Substitution]) -> Text? {
   if keeper is some(child) and last.off.has(child) { none } else { keeper }
 }
 
-// Each child who is brought on is there for the next of those minutes of play, so it counts for them.
+// Each child who is brought on is there for the next of those minutes of play, so it counts for
+// them.
 pub spec fn Substitution.brings_on_those_there(self, fixture: Fixture, minutes: [Int]) -> Bool {
   every now, minute in minutes {
     if @at.minute <= minute and (now == 0 or minutes[now - 1] < @at.minute) {
@@ -102,7 +103,9 @@ pub fn TeamSheet.replay(self, fixture: Fixture, play: Timeline, team_size: Int) 
   }
 
   claim if succeeds {
-    every substitution in @substitutions { substitution.brings_on_those_there(fixture, play.minutes()) }
+    every substitution in @substitutions {
+      substitution.brings_on_those_there(fixture, play.minutes())
+    }
   }
 
   for substitution in @substitutions {
@@ -151,7 +154,19 @@ pub fn TeamSheet.replay(self, fixture: Fixture, play: Timeline, team_size: Int) 
   }
 
   for after_play in in_order[made..] { after_play.apply_to(edit lineup) }
+  for substitution in @substitutions { substitution.check_available(fixture, play) }
   frames
+}
+
+// After the last minute of play, nobody has to be there.
+fn Substitution.check_available(self, fixture: Fixture, play: Timeline) fails Problem {
+  proved require timeline.is_in_order(play.ticks)
+  claim succeeds == @brings_on_those_there(fixture, play.minutes())
+
+  first = play.ticks.first_where(tick => @at.minute <= tick.minute) else return
+  for child in @on {
+    if not fixture.is_available(child, first.minute) { fail :substitute_away(child, @at) }
+  }
 }
 
 // A keeper who is away needs no successor while all the other players are away too.
