@@ -1,8 +1,8 @@
 import json
 import ./guarantee { Policy }
-import ./helpers { four_children, match_on }
+import ./helpers { at, four_children, match_on }
 import ./season { Child }
-import ./sheet { TeamSheet }
+import ./sheet { Substitution, TeamSheet }
 
 fn fixture_on(day: Int, start: Str, more: Str = "") -> Fixture {
   json.decode_strict<Fixture>(match_on(day, start, more))
@@ -35,6 +35,33 @@ test "children who are behind still get their share of the day's last match" {
   }
 
   expect names[8..].all(name => planned.after().standings[name].played == 120)
+}
+
+// One child sat out the last match and is 24 behind. The keeper and the rest are 4 behind.
+test "the child who is furthest behind doesn't have their limit used up in goal" {
+  set_time_limit(120s)
+  names = List.filled_by(10, number => "child {number}")
+  furthest = each(0, 4, 9)
+  others = names.filter(name => name != names[furthest])
+  sheet = TeamSheet {
+    starters: others[..5],
+    keeper: others[0],
+    substitutions: [Substitution { at: at("10:20"), off: others[1..5], on: others[5..] }],
+  }
+
+  team = Season {
+    policy: Policy {
+      team_size: 5,
+      guarantee_percent: 60,
+      goal_credit_percent: 50,
+      daily_limit: 50,
+    },
+    children: names.map(name => Child { name }),
+    matches: [PlayedMatch.new(fixture_on(1, "10:00"), sheet)],
+  }
+
+  planned = for_matches(team, fixture_on(6, "09:00"), [fixture_on(6, "11:00")])
+  expect planned.plans.map(drafted => drafted.outcome().lines[furthest].credited) == [20, 20]
 }
 
 test "children are rested in one match to keep the team full in the next" {

@@ -418,6 +418,7 @@ test "a day's matches are planned together" with scenarios {
     ("plan -", "rest_first.json", "rest_first.plan.txt"),
     ("day -", "three_matches.json", "three_matches.day.txt"),
     ("day -", "after_a_match.json", "after_a_match.day.txt"),
+    ("day -", "behind_in_goal.json", "behind_in_goal.day.txt"),
     ("day --json -", "own_limits.json", "own_limits.day_json.txt"),
   )
   with_tool(() => {
