@@ -58,7 +58,7 @@ fn SmallDay.misses(self, end: Progress, ended: Int) -> Misses {
   var misses = Misses { empty_places, handovers, changes_between_breaks }
   for child, player in @players {
     standing = player.standing
-    var left = player.allowance, behind = standing.behind.units
+    var behind = standing.behind.units
     var all_credited = standing.credited.units, all_in_goal: Int = standing.in_goal
     for at in 0..ended {
       (played, in_goal) = (end.played[at][child], end.in_goal[at][child])
@@ -67,8 +67,7 @@ fn SmallDay.misses(self, end: Progress, ended: Int) -> Misses {
       misses.too_long_in_goal += max(in_goal - (policy.goal_limit else minutes), 0).pow(2)
       if share > 0 and played == 0 { misses.left_out += 1 }
       misses.shortfall += max(share - credited, 0)
-      behind = max(behind + min(share, left * 100) - credited, 0)
-      left -= played
+      behind = max(behind + min(share, player.allowance * 100) - credited, 0)
       all_credited += credited
       all_in_goal += in_goal
     }
