@@ -21,6 +21,7 @@ None.
 11. With `keeper_per_period`, a plan never rotates the goal within a period just to share it out. A keeper
     who could play on stays in goal until the period ends.
 12. No plan picks a child before a return time that an earlier match that day gives for their time away.
+13. Cutting what a child is owed never makes a plan count as fairer.
 
 ## Other rules
 - A fair share is a percentage, set by the league, of the minutes that each child was available. So a
@@ -49,7 +50,8 @@ None.
 - So a keeper who can't finish a period isn't picked for the sake of the goal limit or anyone's share.
   The goal is handed over when a child takes it who wasn't the last to keep it in that period.
 - In those aims, a share is the league's percentage of the child's available minutes, however little is
-  left of their limit. How far behind they are is what `check` would show.
+  left of their limit. In how far behind they are, what each planned match owes them is capped by what
+  was left of their limit before the first planned match. The tables still show what `check` would.
 - Empty places are counted in each minute of play. All who move in the same minute make one change.
 - Empty places are totalled over the day, so an earlier match has no more claim to be full than a later
   one. When the limits can't fill the day, an early match may end short.

@@ -52,7 +52,8 @@ pub fn of(policy: Policy, entrant: Entrant, duty_in: fn(Int) -> Duty) -> Cost {
     if played == 0 and share > 0 { cost.left_out += 1 }
     cost.shortfall += max(share - policy.credited(minutes), 0).units
 
-    standing = standing.after(policy, minutes, left)
+    // For the same reason, only what was played before the plan can cut what is owed.
+    standing = standing.after(policy, minutes, entrant.allowance)
     left -= played
   }
 

@@ -4,9 +4,9 @@ Time   Goal  Outfield  Off  On
 
 2027-03-06 10:00, 10 minutes of play
 Child  Available  Played  In goal  Credited  Owed  Short
-Ana           10       0        0         0   2.5    2.5
-Ben           10      10        0        10   2.5      -
-Cy            10      10       10         0   2.5    2.5
+Ana           10       0        0         0     4      4
+Ben           10      10        0        10     4      -
+Cy            10      10       10       2.5     4    1.5
 
 Plan
 Time   Goal  Outfield  Off  On
@@ -14,8 +14,8 @@ Time   Goal  Outfield  Off  On
 
 2027-03-06 11:00, 10 minutes of play
 Child  Available  Played  In goal  Credited  Owed  Short
-Ana           10      10        0        10   2.5      -
-Ben           10      10       10         0   2.5    2.5
+Ana           10      10        0        10     4      -
+Ben           10      10       10       2.5     4    1.5
 Cy            10       0        0         0     0      -
 
 Day, if the plan is followed
@@ -26,7 +26,7 @@ Cy        20     10      0     30     0
 
 Season, if the plan is followed
 Child  Available  Played  In goal  Credited  Behind
-Ana           40      30       20        10       -
-Ben           40      20       10        10     2.5
-Cy            40      30       10        20     2.5
+Ana           40      30       20        15       1
+Ben           40      20       10      12.5     3.5
+Cy            40      30       10      22.5     1.5
 Di             0       0        0         0       -

@@ -1,10 +1,5 @@
 {
-  "policy": {
-    "team_size": 2,
-    "guarantee_percent": 25,
-    "daily_limit": 30,
-    "goal_credit_percent": 0
-  },
+  "policy": {"team_size": 2, "guarantee_percent": 40, "daily_limit": 30, "goal_credit_percent": 25},
   "children": [
     {"name": "Ana"},
     {"name": "Ben"},
