@@ -492,3 +492,24 @@ test "a child may start or stay on while away, and come on if they're back as pl
       == CommandResult { stdout: case_file("back_at_half_time.check.txt") }
   })
 }
+
+test "a child's own limit applies only between its dates" with scenarios {
+  (command, input, output) = each(
+    ("check -", "dated_limits.json", "dated_limits.check.txt"),
+    ("plan -", "limit_begins.json", "limit_begins.plan.txt"),
+  )
+  with_tool(() => {
+    expect run_command(command, input: case_file(input))
+      == CommandResult { stdout: case_file(output) }
+  })
+}
+
+test "the day's table has what is left of that day's limits" {
+  team = season.read(case_file("limit_begins.json"))
+  expect plan_day(team, DayOptions { json: false }).contains("""
+    Child  10:00  Total  Left
+    Ana       10     10     0
+    Ben       20     20     -
+
+    """)
+}

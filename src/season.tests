@@ -19,6 +19,9 @@ test "a list of children that makes no sense is refused" {
     `{"name": "Ana", "daily_limt": 30}`,
     `{"name": "Ana", "daily_limit": -1}`,
     `{"name": "Ana", "joined": "2027-03-07", "left": "2027-03-06"}`,
+    `{"name": "Ana", "daily_limit": 10, "limit_from": "2027-03-07", "limit_until": "2027-03-06"}`,
+    `{"name": "Ana", "limit_from": "2027-03-06"}`,
+    `{"name": "Ana", "limit_until": "2027-03-06"}`,
   )
   expect season_with(children) fails json.Error { .. }
 }
