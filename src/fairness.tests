@@ -154,7 +154,7 @@ fn SmallDay.new(take team: Season, take fixtures: List<Fixture>) -> SmallDay {
     Player {
       name,
       standing,
-      allowance: max(daily_limits(team)[name] - used, 0),
+      allowance: max(daily_limits(team, fixtures[0].date)[name] - used, 0),
       is_there: by_match.flat_map(minutes => minutes),
       available: by_match.map(minutes => Int(minutes.count(is_present => is_present))),
     }

@@ -2,6 +2,7 @@
 // from the rules and calls none of the library's functions.
 import json
 import random
+import time
 import ./clock { Time }
 import ./day
 import ./fixture { Arrival, Fixture, Period, TimeAway }
@@ -78,9 +79,14 @@ pub fn squad_for(team: Season, fixture: Fixture) -> List<Text> {
   names
 }
 
-pub fn daily_limits(team: Season) -> Map<Text, Int> {
+pub fn daily_limits(team: Season, date: time.Date) -> Map<Text, Int> {
   league = team.policy.daily_limit else 1440
-  Map.of(team.children, child => (child.name, Int(min(child.daily_limit else 1440, league))))
+  Map.of(team.children, child => {
+    has_yet_to_begin = child.limit_from is some(first) and date < first
+    has_ended = child.limit_until is some(last) and date > last
+    own = if has_yet_to_begin or has_ended { 1440 } else { child.daily_limit else 1440 }
+    (child.name, Int(min(own, league)))
+  })
 }
 
 pub fn is_there(fixture: Fixture, name: Str, minute: Int) -> Bool {
@@ -150,8 +156,8 @@ test "every plan keeps the rules, and every report matches the model" (seed: u32
   team.policy.keeper_per_period = each(false, true)
   policy = team.policy
   for number in 0..4 {
-    if number % 2 == 0 { left = daily_limits(team) }
     fixture = random_fixture(edit rng, team, number)
+    if number % 2 == 0 { left = daily_limits(team, fixture.date) }
     drafted = plan.for_match(team, fixture)
     left_at_kickoff = copy left
     tallies = follow(team, fixture, drafted.sheet(), edit left)
@@ -347,8 +353,8 @@ test "a season kept by hand matches the model, and plans made from it keep the r
 
   team.policy.keeper_per_period = each(false, true)
   for number in 0..6 {
-    if number % 2 == 0 { left = daily_limits(team) }
     fixture = random_fixture(edit rng, team, number)
+    if number % 2 == 0 { left = daily_limits(team, fixture.date) }
     if number % 2 == 1 {
       var left_if_planned = copy left
       planned = plan.for_match(team, fixture).sheet()
@@ -368,7 +374,7 @@ test "a season kept by hand matches the model, and plans made from it keep the r
 
 test "a day's plans keep the rules, and its entries give the same report as the model" (seed: u32) {
   set_time_limit(120s)
-  var rng = random.new(seed), team = random_changing_team(edit rng), left = daily_limits(team)
+  var rng = random.new(seed), team = random_changing_team(edit rng)
   var expected = Report {
     matches: [],
     standings: Map.of(team.children, child => (child.name, Standing {})),
@@ -376,6 +382,7 @@ test "a day's plans keep the rules, and its entries give the same report as the 
 
   team.policy.keeper_per_period = each(false, true)
   fixtures = random_day(edit rng, team)
+  var left = daily_limits(team, fixtures[0].date)
   sheet = sheet_by_hand(edit rng, team, fixtures[0])
   by_hand = read_sheet(team, fixtures[0], sheet) else panic("the sheet has no slips")
   add_match(edit expected, team.policy, fixtures[0], by_hand, left)

@@ -46,6 +46,22 @@ test "a daily limit covers all of one day's matches, and starts again the next d
   expect report.matches[1].shortfalls() == [0, 10, 0, 20]
 }
 
+test "a limit changes nothing in the matches outside its dates" (limit: Length) {
+  plain = four_children([6, 13, 20].map(day => played_by("Ana", "Ben", day)), `, "daily_limit": 35`)
+  has_ended = each(true, false)
+  var limited = copy plain
+  for edit child in limited.children {
+    child.daily_limit = limit
+    if has_ended {
+      child.limit_until = time.Date { year: 2027, month: 3, day: 5 }
+    } else {
+      child.limit_from = time.Date { year: 2027, month: 3, day: 21 }
+    }
+  }
+
+  expect check(limited) == check(plain)
+}
+
 test "too long in goal is reported" {
   report = check(four_children([played_by("Ana", "Ben", 6)], `, "goal_limit": 25`))
   expect report.matches[0].lines.map(line => line.over_goal_limit) == [15, 0, 0, 0]

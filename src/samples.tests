@@ -73,16 +73,24 @@ fn random_fixture_at(edit rng: random.Rng, team: Season, date: time.Date, kickof
   fixture
 }
 
-// Some children join or leave during the first three days.
+// Some children join or leave during the first three days, and some have a limit for a few of them.
 pub fn random_changing_team(edit rng: random.Rng) -> Season {
   team = random_team(edit rng)
   children = team.children.map(child => {
-    first = if rng.chance(0.25) { rng.between(1, 3) } else { none }
-    last = if rng.chance(0.25) { rng.between(first else 1, 3) } else { none }
-    Child { ..child, joined: first.map(day => march(day)), left: last.map(day => march(day)) }
+    (joined, left) = random_dates(edit rng, 0.25)
+    if child.daily_limit is none { return Child { ..child, joined, left } }
+    (limit_from, limit_until) = random_dates(edit rng, 0.5)
+    Child { ..child, joined, left, limit_from, limit_until }
   })
 
   Season { ..team, children }
+}
+
+// A first and a last day, each of which is given with that chance.
+fn random_dates(edit rng: random.Rng, chance: F64) -> (time.Date?, time.Date?) {
+  first = if rng.chance(chance) { rng.between(1, 3) } else { none }
+  last = if rng.chance(chance) { rng.between(first else 1, 3) } else { none }
+  (first.map(day => march(day)), last.map(day => march(day)))
 }
 
 fn march(day: Int) -> time.Date { time.Date { year: 2027, month: 3, day } }

@@ -21,9 +21,11 @@ pub data Season is Json {
 
 pub data Child is Json {
   name: Text,
-  daily_limit: Length? = none,  // If the league has one too, the lower applies.
-  joined: time.Date? = none,    // The first day on the team.
-  left: time.Date? = none,      // The last day on the team.
+  daily_limit: Length? = none,     // If the league has one too, the lower applies.
+  limit_from: time.Date? = none,   // The first day of their own limit.
+  limit_until: time.Date? = none,  // The last day of it.
+  joined: time.Date? = none,       // The first day on the team.
+  left: time.Date? = none,         // The last day on the team.
 }
   where not name.is_blank(), "a child needs a name",
     if joined is some(first) and left is some(last) { first <= last },
