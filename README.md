@@ -46,14 +46,15 @@ and lengths are whole minutes. A field marked ? may be left out.
 
 | Field | Meaning |
 |-|-|
-| **policy** | |
+| **policy** | It covers the whole season, so a change to it also changes how earlier matches are judged |
 | `team_size` | Players on the field, with the goalkeeper |
 | `guarantee_percent` | The share of their available minutes that each child is promised |
 | `goal_credit_percent`? | How much of a minute in goal counts toward that. The default is 100 |
 | `goal_limit`? | The most minutes that a child should be in goal in one match |
 | `daily_limit`? | The most minutes that a child may play in one day |
 | `keeper_per_period`? | If true, a plan picks one keeper for each period, and `breaks` are for changing outfield players. The default is false |
-| **children** | A list of `{name, daily_limit?, joined?, left?}`. Of two daily limits, the lower applies |
+| **children** | A list of `{name, daily_limit?, limit_from?, limit_until?, joined?, left?}`. Of two daily limits, the lower applies |
+| `limit_from`?, `limit_until`? | The first and last days of that child's own `daily_limit`, which they need. On other days only the league's applies. A missing date leaves that end open |
 | **next**?, and each of **later**? and **matches**? | |
 | `date` | Such as `2027-03-06` |
 | `periods` | A list of `{start, minutes, breaks?}`. A plan may change players at the start of a period, and at each of `breaks`, which are minutes into it |

@@ -93,7 +93,7 @@ spec fn counts_day(so_far: Report, season: Season, date: time.Date, plans: [Plan
 
 spec fn keep_daily_limits(season: Season, date: time.Date, plans: [Plan]) -> Bool {
   every child in season.children {
-    if child.limit_under(season.policy) is some(limit) {
+    if child.limit_under(season.policy, date) is some(limit) {
       planned = minutes_planned(plans, child.name)
       planned == 0 or planned + played_on(season.matches, date, child.name) <= limit
     }

@@ -60,7 +60,7 @@ pub fn for_match(season: Season, fixture: Fixture) -> Plan fails BadMatch {
   // With the day's earlier matches, no child who is picked goes over a daily limit.
   claim if succeeds {
     every child in season.children {
-      if child.limit_under(season.policy) is some(limit) {
+      if child.limit_under(season.policy, fixture.date) is some(limit) {
         planned = draft.played(result.frames, child.name)
         planned == 0 or planned + played_on(season.matches, fixture.date, child.name) <= limit
       }
@@ -180,7 +180,7 @@ spec fn Plan.has_legal_lineups(self, season: Season) -> Bool {
 // With the day's earlier matches, no child who is picked goes over a daily limit.
 spec fn Plan.keeps_daily_limits(self, season: Season) -> Bool {
   every child in season.children {
-    if child.limit_under(season.policy) is some(limit) {
+    if child.limit_under(season.policy, @fixture.date) is some(limit) {
       planned = draft.played(@frames, child.name)
       planned == 0 or planned + @before.total_on(@fixture.date, child.name) <= limit
     }
@@ -237,7 +237,7 @@ spec fn can_play(
   today = before.total_on(fixture.date, child.name) + draft.played(so_far, child.name)
   child.is_on_team(fixture.date)
     and fixture.is_there(child.name, minute)
-    and if child.limit_under(season.policy) is some(limit) { today < limit }
+    and if child.limit_under(season.policy, fixture.date) is some(limit) { today < limit }
 }
 
 spec fn keeps_place(child: Text, before: Lineup, after: Lineup) -> Bool {

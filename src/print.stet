@@ -88,7 +88,7 @@ fn day_table(planned: Day, team: Season) -> Text {
   for child in team.squad(date) {
     played = planned.matches.map(outcome => "{outcome.played_by(child.name)}")
     total = planned.after().played_on(date, child.name)
-    left = child.limit_under(team.policy).map(limit => "{max(limit - total, 0)}") else "-"
+    left = child.limit_under(team.policy, date).map(limit => "{max(limit - total, 0)}") else "-"
     rows.push([child.name] + played + ["{total}", left])
   }
 

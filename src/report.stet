@@ -248,7 +248,7 @@ pub fn Standing.after(self, policy: Policy, minutes: Tally, allowance: Length) -
 
 // How many more minutes the child may play on that day.
 pub spec fn Report.minutes_left(self, policy: Policy, child: Child, date: time.Date) -> Int {
-  if child.limit_under(policy) is some(limit) {
+  if child.limit_under(policy, date) is some(limit) {
     max(limit - @total_on(date, child.name), 0)
   } else {
     minutes_in_day
@@ -258,7 +258,7 @@ pub spec fn Report.minutes_left(self, policy: Policy, child: Child, date: time.D
 pub fn Report.allowance(self, policy: Policy, child: Child, date: time.Date) -> Length {
   claim result == @minutes_left(policy, child, date)
 
-  limit = child.limit_under(policy) else return minutes_in_day
+  limit = child.limit_under(policy, date) else return minutes_in_day
   max(limit - @played_on(date, child.name), 0)
 }
 

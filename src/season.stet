@@ -29,7 +29,11 @@ pub data Child is Json {
 }
   where not name.is_blank(), "a child needs a name",
     if joined is some(first) and left is some(last) { first <= last },
-    "a child can't leave before joining"
+    "a child can't leave before joining",
+    if limit_from is some(first) and limit_until is some(last) { first <= last },
+    "a limit can't end before it begins",
+    if daily_limit is none { limit_from is none and limit_until is none },
+    "limit_from and limit_until need a daily_limit"
 
 pub data PlayedMatch is Json { fixture: format.Flat<Fixture>, sheet: format.Flat<TeamSheet> }
 
@@ -71,12 +75,20 @@ pub spec fn Child.is_on_team(self, date: time.Date) -> Bool {
   not has_yet_to_join and not has_left
 }
 
-pub fn Child.limit_under(self, policy: Policy) -> Length? {
-  claim (result is none) == (@daily_limit is none and policy.daily_limit is none)
-  claim if @daily_limit is some(own) { result is some(limit) and limit <= own }
-  claim if policy.daily_limit is some(league) { result is some(limit) and limit <= league }
-  claim result == @daily_limit or result == policy.daily_limit
+spec fn Child.own_limit_on(self, date: time.Date) -> Length? {
+  has_yet_to_begin = @limit_from is some(first) and date < first
+  has_ended = @limit_until is some(last) and last < date
+  if has_yet_to_begin or has_ended { none } else { @daily_limit }
+}
 
+// The most that the child may play on that day.
+pub fn Child.limit_under(self, policy: Policy, date: time.Date) -> Length? {
+  claim (result is none) == (@own_limit_on(date) is none and policy.daily_limit is none)
+  claim if @own_limit_on(date) is some(own) { result is some(limit) and limit <= own }
+  claim if policy.daily_limit is some(league) { result is some(limit) and limit <= league }
+  claim result == @own_limit_on(date) or result == policy.daily_limit
+
+  if not (@limit_from else date) <= date <= (@limit_until else date) { return policy.daily_limit }
   own = @daily_limit else return policy.daily_limit
   min(own, policy.daily_limit else own)
 }
