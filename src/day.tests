@@ -1,6 +1,6 @@
 import json
 import ./guarantee { Policy }
-import ./helpers { at, four_children, match_on }
+import ./helpers { at, fixture_from, four_children, match_on }
 import ./season { Child }
 import ./sheet { Substitution, TeamSheet }
 
@@ -35,6 +35,28 @@ test "children who are behind still get their share of the day's last match" {
   }
 
   expect names[8..].all(name => planned.after().standings[name].played == 120)
+}
+
+// Two halves of 30 minutes from that hour, with a break every five.
+fn long_match(hour: Int) -> Fixture {
+  halves = ["00", "35"].map(
+    minute => "\{\"start\": \"{hour}:{minute}\", \"minutes\": 30, \"breaks\": [5, 10, 15, 20, 25]}"
+  )
+  fixture_from("\"periods\": [{halves.join(", ")}]")
+}
+
+test "a child whose limit just covers their shares gets one in each match" {
+  set_time_limit(120s)
+  (team_size, matches, keeper_per_period) = each((11, 5, false), (9, 3, true))
+  var team = Season {
+    policy: Policy { team_size, guarantee_percent: 50, keeper_per_period },
+    children: List.filled_by(14, number => Child { name: "child {number}" }),
+  }
+
+  team.children[0].daily_limit = matches * 30
+  fixtures = List.filled_by(matches, number => long_match(9 + number * 2))
+  planned = for_matches(team, fixtures[0], fixtures[1..])
+  expect planned.plans.map(drafted => minutes_played(drafted)[0]) == List.filled(matches, 30)
 }
 
 // One child sat out the last match and is 24 behind. The keeper and the rest are 4 behind.
