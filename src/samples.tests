@@ -145,3 +145,36 @@ pub fn random_slip(edit rng: random.Rng, team: Season, kickoff: Int, end: Int) -
     keeper: if rng.chance(0.3) { rng.choice(names) } else { none },
   }
 }
+
+// Up to four periods, which are often of unequal length.
+pub fn random_periods(edit rng: random.Rng, longest: Int) -> List<Int> {
+  periods = List.filled_by(rng.between(1, 4), _ => rng.between(1, longest))
+  if rng.chance(0.5) { periods } else { periods.map(_ => periods[0]) }
+}
+
+// Each child's spells in a full match in which all have their share, and each of `kept` is a period
+// with one keeper. Returns none if the keepers that it drew leave too little for the others.
+pub fn known_match(
+  edit rng: random.Rng,
+  children: Int,
+  team_size: Int,
+  spells: Int,
+  share: Int,
+  kept: [Int],
+) -> List<Int>? {
+  var in_goal = List.filled(children, 0)
+  keepers = rng.between(1, children)
+  for period in kept { in_goal[rng.below(keepers)] += period }
+
+  var played = in_goal.map(kept_spells => max(kept_spells, share))
+  if played.sum() > team_size * spells { return none }
+
+  // The spare spells are either spread out, or heaped on a few.
+  at_once = if rng.chance(0.5) { 1 } else { spells }
+  while played.sum() < team_size * spells {
+    child = rng.below(children)
+    played[child] += min(at_once, min(spells - played[child], team_size * spells - played.sum()))
+  }
+
+  played
+}

@@ -1,0 +1,83 @@
+// Draws ordinary days that are known to allow everyone their share, because each is made from a
+// plan that does, and most daily limits are just the minutes of that plan.
+import random
+import time
+import ./clock { Length, Time }
+import ./day
+import ./fixture { Fixture, Period }
+import ./guarantee { Policy }
+import ./model { period_of, sheet_by_hand }
+import ./samples { known_match, random_fixture, random_periods }
+import ./season { Child, PlayedMatch, Season }
+
+// The periods are measured in spells, and every spell has that many minutes.
+fn match_of(periods: [Int], spell: Int, kickoff: Int) -> Fixture {
+  Fixture {
+    date: time.Date { year: 2027, month: 3, day: 6 },
+    periods: List.filled_by(periods.size, at => {
+      Period {
+        start: Time { minute: kickoff + periods[..at].sum() * spell },
+        minutes: periods[at] * spell,
+        breaks: List.filled_by(periods[at], number => Length(number * spell)),
+      }
+    }),
+  }
+}
+
+fn known_day(edit rng: random.Rng, keeper_per_period: Bool) -> (Season, List<Fixture>)? {
+  children = rng.between(2, 18)
+  team_size = rng.between(1, min(children, 11))
+  periods = random_periods(edit rng, 6)
+  spell = rng.between(1, 10)
+  spells = periods.sum()
+  most = team_size * spells / children
+  share = if rng.chance(0.5) { most } else { rng.between(0, most) }
+  fixtures = List.filled_by(rng.between(1, 5), number => match_of(periods, spell, number * 240))
+
+  var limits = List.filled_by(children, _ => rng.below(spell))
+  for _ in fixtures {
+    kept = if keeper_per_period { periods[..] } else { periods[..0] }
+    played = try known_match(edit rng, children, team_size, spells, share, kept)
+    for child, edit limit in limits { limit += played[child] * spell }
+  }
+
+  var team = Season {
+    policy: Policy { team_size, guarantee_percent: share * 100 / spells, keeper_per_period },
+    children: List.filled_by(children, child => {
+      Child {
+        name: "child {child}",
+        daily_limit: if rng.chance(0.9) { limits[child] } else { none },
+      }
+    }),
+  }
+
+  earlier = random_fixture(edit rng, team, 0)
+  team.matches.push(PlayedMatch.new(earlier, sheet_by_hand(edit rng, team, earlier)))
+  (team, fixtures)
+}
+
+fn expect_every_share(team: Season, fixtures: [Fixture]) {
+  policy = team.policy
+  for drafted in day.for_matches(team, fixtures[0], fixtures[1..]).plans {
+    share = drafted.frames.size * policy.guarantee_percent
+    expect drafted.outcome().lines.all(line => line.tally.played * 100 >= share)
+    expect drafted.frames.all(frame => frame.lineup.players.size == policy.team_size)
+    expect drafted.changes().all(change => change.is_at_break)
+    if not policy.keeper_per_period { continue }
+
+    turns =
+      drafted.frames.map(frame => (period_of(drafted.fixture, frame.minute), frame.lineup.keeper))
+    expect Set.of(turns).size == drafted.fixture.periods.size
+  }
+}
+
+test "everyone has their share on 30 ordinary days that allow it, with either rule for keepers" {
+  set_time_limit(480s)
+  keeper_per_period = each(false, true)
+  var rng = random.new(1), compared = 0
+  while compared < 30 {
+    (team, fixtures) = known_day(edit rng, keeper_per_period) else continue
+    expect_every_share(team, fixtures)
+    compared += 1
+  }
+}
