@@ -7,6 +7,7 @@ import ./day
 import ./fixture { Fixture, Period }
 import ./guarantee { Policy }
 import ./model { period_of, sheet_by_hand }
+import ./report { Standing }
 import ./samples { known_match, random_fixture, random_periods }
 import ./season { Child, PlayedMatch, Season }
 
@@ -79,5 +80,50 @@ test "everyone has their share on 30 ordinary days that allow it, with either ru
     (team, fixtures) = known_day(edit rng, keeper_per_period) else continue
     expect_every_share(team, fixtures)
     compared += 1
+  }
+}
+
+// This leaves out the search, so it can try far more days.
+test "the rota that is built for such a day is full, and keeps to the shares and limits" (
+  seed: u32,
+) {
+  var rng = random.new(seed), spells = List<Spell>()
+  (team, fixtures) = known_day(edit rng, each(false, true)) else return
+  for in_match, fixture in fixtures {
+    for period in fixture.periods {
+      minutes: Size = period.minutes / period.breaks.size
+      present = team.children.map(_ => minutes)
+      spells += period.breaks.map(offset => Spell {
+        in_match,
+        minutes,
+        starts_period: offset == 0,
+        present,
+      })
+    }
+  }
+
+  available: Size = fixtures[0].periods.sum(period => Int(period.minutes))
+  entrants = team.children.map(child => {
+    allowance = child.daily_limit else minutes_in_day
+    Entrant { standing: Standing {}, allowance, available: fixtures.map(_ => available) }
+  })
+
+  built = roles(team.policy, entrants, spells) else panic("the day allows every share")
+  var played = entrants.map(_ => List.filled(fixtures.size, 0))
+  for at, spell in spells {
+    expect built[at].count(role => role == :goal) == 1
+    expect built[at].count(role => role != :bench) == team.policy.team_size
+    if team.policy.keeper_per_period and not spell.starts_period {
+      expect built[at].find(:goal) == built[at - 1].find(:goal)
+    }
+
+    for child, role in built[at] {
+      if role != :bench { played[child][spell.in_match] += spell.minutes }
+    }
+  }
+
+  for child, by_match in played {
+    expect by_match.all(minutes => minutes * 100 >= available * team.policy.guarantee_percent)
+    expect by_match.sum() <= entrants[child].allowance
   }
 }

@@ -4,6 +4,7 @@ part search
 import random
 import ./cost { Cost, Duty, Entrant }
 import ./guarantee { Policy }
+import ./ordinary
 
 pub type Role = bench | outfield | goal
 
@@ -35,6 +36,15 @@ pub fn choose(policy: Policy, entrants: [Entrant], spells: [Spell]) -> List<List
   }
 
   for spell in 0..spells.size { rota.fill(spell) }
+  found = search(rota, default_effort)
+  if found.total.gaps == 0 and found.total.shortfall == 0 { return found.roles }
+
+  // The search never makes a rota worse, so from this start it only serves the lesser aims.
+  fair = ordinary.roles(policy, entrants, spells) else return found.roles
+  for spell, roles in fair {
+    for child, role in roles { rota.assign(spell, child, role) }
+  }
+
   search(rota, default_effort).roles
 }
 
