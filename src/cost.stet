@@ -35,6 +35,11 @@ pub data Outcome {
 
 pub Outcome is Ordered
 
+// Whether it meets every aim down to giving everyone their share.
+pub fn Outcome.is_faultless(self) -> Bool {
+  self == Outcome { cost: Cost { behind: @cost.behind, uneven_share: @cost.uneven_share } }
+}
+
 // `duty_in` gives the child's duty in a match, by its position in the day.
 pub fn of(policy: Policy, entrant: Entrant, duty_in: fn(Int) -> Duty) -> Cost {
   var cost = Cost {}, standing = entrant.standing, left = entrant.allowance

@@ -3,7 +3,7 @@ import time
 import ./cost { Cost, Duty, Entrant, Outcome }
 import ./draft
 import ./fixture { Fixture }
-import ./lineup { Lineup }
+import ./lineup { Lineup, empty_field }
 import ./plan { Plan }
 import ./problem { BadMatch }
 import ./proposal
@@ -52,12 +52,14 @@ pub fn for_matches(season: Season, next: Fixture, later: [Fixture]) -> Day fails
 
   before = report.check(season)
   matches = upcoming.of_day(season, before, next, later)
-  var plans = one_at_a_time(season, before, matches)
-
-  // The search can miss, so what it finds for the whole day has to earn its place.
-  if matches.count(coming => coming.play.ticks.size > 0) > 1 {
+  plans = if matches.count(coming => coming.play.ticks.size > 0) > 1 {
+    // The search can miss, so what it finds for the whole day has to earn its place.
     joint = together(season, before, matches)
-    if outcome_of(season, joint) < outcome_of(season, plans) { plans = joint }
+    to_beat = outcome_of(season, joint)
+    separate = one_at_a_time(season, before, matches, to_beat.is_faultless())
+    if to_beat < outcome_of(season, separate) { joint } else { separate }
+  } else {
+    one_at_a_time(season, before, matches, false)
   }
 
   prove every at, drafted in plans { drafted.fixture == matches[at].fixture }
@@ -105,8 +107,20 @@ spec fn minutes_planned(plans: [Plan], child: Text) -> Int {
 }
 
 // These two are inline so that their caller is the one to prove what `in_turn` requires.
-inline fn one_at_a_time(season: Season, before: Report, matches: [Upcoming]) -> List<Plan> {
-  in_turn(season, before, matches, (at, so_far) => proposal.make(season, so_far, [matches[at]])[0])
+inline fn one_at_a_time(
+  season: Season,
+  before: Report,
+  matches: [Upcoming],
+  has_faultless_rival: Bool,
+) -> List<Plan> {
+  in_turn(season, before, matches, (at, so_far) => {
+    // These plans have then lost whoever is picked, and such a match is the slowest to search.
+    if has_faultless_rival and proposal.falls_short(season, so_far, matches[at]) {
+      return List.filled(matches[at].play.ticks.size, empty_field)
+    }
+
+    proposal.make(season, so_far, [matches[at]])[0]
+  })
 }
 
 inline fn together(season: Season, before: Report, matches: [Upcoming]) -> List<Plan> {

@@ -17,6 +17,11 @@ pub fn roles(policy: Policy, entrants: [Entrant], spells: [Spell]) -> List<List<
   List.filled_by(needs.matches, at => lay_out(needs, allotment, at)).flat_map(by_spell => by_spell)
 }
 
+// Whether the day is ordinary, and yet has no allotment.
+pub fn falls_short(policy: Policy, entrants: [Entrant], spells: [Spell]) -> Bool {
+  needs_of(policy, entrants, spells) is some(needs) and quota.allot(needs) is none
+}
+
 // Returns none unless the day is ordinary. A called-off match has no spells, so it isn't counted.
 fn needs_of(policy: Policy, entrants: [Entrant], spells: [Spell]) -> Needs? {
   minutes = (try spells.first()).minutes

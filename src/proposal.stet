@@ -2,10 +2,12 @@
 import ./cost { Entrant }
 import ./cover { Stretch }
 import ./fixture { Fixture }
+import ./guarantee { Policy }
 import ./lineup { Lineup, empty_field }
+import ./ordinary
 import ./report { Report }
 import ./rota { Role, Spell }
-import ./season { Season }
+import ./season { Child, Season }
 import ./timeline { Tick }
 import ./upcoming { Upcoming }
 
@@ -15,16 +17,7 @@ pub fn make(season: Season, before: Report, matches: [Upcoming]) -> List<List<Li
   date = matches[0].fixture.date
   squad = season.squad(date).sorted_by(child => -before.standings[child.name].behind)
   names = squad.map(child => child.name)
-  entrants = squad.map(child => {
-    Entrant {
-      standing: before.standings[child.name],
-      allowance: before.allowance(policy, child, date),
-      available: matches.map(
-        coming => minutes_available(child.name, coming.fixture, coming.play.ticks)
-      ),
-    }
-  })
-
+  entrants = entrants_of(squad, policy, before, matches)
   by_spell = rota.choose(policy, entrants, spells_of(names, matches))
   by_minute = cover.choose(policy, matches.size, entrants, stretches_of(names, matches), by_spell)
   var by_match = List<List<Lineup>>(), start = 0
@@ -35,6 +28,34 @@ pub fn make(season: Season, before: Report, matches: [Upcoming]) -> List<List<Li
   }
 
   by_match
+}
+
+// Whether the match is an ordinary one in which a full team can't all have their shares, unless
+// they change between breaks or hand the goal over.
+pub fn falls_short(season: Season, before: Report, coming: Upcoming) -> Bool {
+  squad = season.squad(coming.fixture.date)
+  ordinary.falls_short(
+    season.policy,
+    entrants_of(squad, season.policy, before, [coming]),
+    spells_of(squad.map(child => child.name), [coming]),
+  )
+}
+
+fn entrants_of(
+  squad: [Child],
+  policy: Policy,
+  before: Report,
+  matches: [Upcoming],
+) -> List<Entrant> {
+  squad.map(child => {
+    Entrant {
+      standing: before.standings[child.name],
+      allowance: before.allowance(policy, child, matches[0].fixture.date),
+      available: matches.map(
+        coming => minutes_available(child.name, coming.fixture, coming.play.ticks)
+      ),
+    }
+  })
 }
 
 fn spells_of(names: [Text], matches: [Upcoming]) -> List<Spell> {

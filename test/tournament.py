@@ -54,6 +54,22 @@ assert os.times().children_user < 10, "five matches for eighteen children take a
 for minutes in minutes_by_match(tournament, shown):
     assert sum(minutes) == 11 * 40 and min(minutes) > 0, minutes
 
+# An ordinary day with a break at every minute, whose limits leave no minute to spare.
+halves = [fixture(kickoff, 30, 1) for kickoff in range(540, 1140, 120)]
+for number, match in enumerate(halves):
+    match["periods"] += fixture(575 + number * 120, 30, 1)["periods"]
+
+rolling = season_of(18, 225, halves)
+rolling["policy"] |= {"guarantee_percent": 50, "keeper_per_period": True}
+for child in rolling["children"][:10]:
+    child["daily_limit"] = 150
+
+started = os.times().children_user
+shown = run(rolling, "day")
+assert os.times().children_user - started < 12, "an ordinary day takes a few seconds"
+for minutes in minutes_by_match(rolling, shown):
+    assert sum(minutes) == 11 * 60 and min(minutes) == 30, minutes
+
 all_hours = season_of(100, 200, [fixture(kickoff, 60, 1) for kickoff in range(0, 1440, 60)])
 for minutes in minutes_by_match(all_hours, run(all_hours, "day")):
     assert sum(minutes) == 11 * 60, minutes
