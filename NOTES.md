@@ -1,7 +1,9 @@
 # Notes
 
 ## Open questions
-None.
+- May a child be picked before their time away has begun? It's read as yes: if the 09:00 match has Ben
+  absent from 13:00 until 15:00, he can still play at 11:00. So rule 12 holds from the `from` on.
+- Does an arrival at `24:00` reach later matches? It's read as time away until `24:00`, so it doesn't.
 
 ## Rules that must always hold
 1. A drafted lineup has the right number of players and exactly one goalkeeper when enough children
@@ -22,6 +24,8 @@ None.
     who could play on stays in goal until the period ends.
 12. No plan picks a child before a return time that an earlier match that day gives for their time away.
 13. Cutting what a child is owed never makes a plan count as fairer.
+14. If an ordinary day, as README.md defines it, allows everyone their share, with a full team, no
+    handovers and changes only at breaks, the plan achieves that, within seconds.
 
 ## Other rules
 - A fair share is a percentage, set by the league, of the minutes that each child was available. So a
@@ -52,6 +56,7 @@ None.
 - In those aims, a share is the league's percentage of the child's available minutes, however little is
   left of their limit. In how far behind they are, what each planned match owes them is capped by what
   was left of their limit before the first planned match. The tables still show what `check` would.
+- Whether a day is ordinary goes by its planned matches, apart from any that are called off.
 - Empty places are counted in each minute of play. All who move in the same minute make one change.
 - Empty places are totalled over the day, so an earlier match has no more claim to be full than a later
   one. When the limits can't fill the day, an early match may end short.
@@ -64,8 +69,6 @@ None.
 - A plan saves minutes for the matches in `later` only by resting a child while another takes the place.
 - A child who is injured or absent isn't playing, even if the team sheet has them on the field. If
   they return and were never taken off, they are playing again.
-- Time away reaches a later match only between its `from` and its `until`. An arrival at `24:00` is time
-  away until `24:00`, so it belongs to its own match alone.
 - Which match is earlier goes by the kickoff. At the same kickoff, it's the one that was called off.
   So planning can refuse a played match, for what an earlier, called-off planned one says.
 - A child who isn't on the team that day needn't be listed again in a later match.

@@ -31,6 +31,11 @@ each child's limit:
     Child  09:00  10:00  11:00  Total  Left
     Ana       20      0     10     30     0
 
+A day is **ordinary** if it has up to eighteen children and five matches of one format, equal spells between
+breaks, full credit for goal, no goal limit and nobody away. If such a day allows everyone their share of
+each match, with a full team, no handovers of the goal and changes only at breaks, the plan achieves that.
+[Known limits](#known-limits) has the exception, and what can happen on other days.
+
 A child is **owed** the league's percentage of the minutes that they were **available**, and is
 **credited** with the minutes that they played, with time in goal counted as the league says. They are
 **short** by any difference, and stay **behind** until extra minutes in later matches make it up.
@@ -68,7 +73,8 @@ and lengths are whole minutes. A field marked ? may be left out.
 | `substitutions`? | A list of `{at, off?, on?, keeper?}`. `off` and `on` are lists of names |
 
 `later` lists the matches after `next`, in any order. Planning refuses one that's on another date, or
-that starts before `next` or an earlier one of them has ended. `check` ignores `next` and `later`.
+that starts before `next` or an earlier one of them has ended. `check` reads `next` and `later`, but
+makes no use of them.
 
 With `keeper_per_period`, the goal limit gives way when a period is longer than it. A keeper who is
 injured, leaves or reaches a daily limit is still replaced at once, and the new one stays for the rest of
@@ -90,6 +96,35 @@ after a stoppage or an interval, by the time that play resumes.
 
 It's also refused if a substitution brings on a child who is away in the first minute of play from its
 time on. An outfield player who starts or stays on while away is accepted.
+
+## Known limits
+
+Of the records:
+- The policy covers the whole season. A new league limit or percentage changes what earlier matches owed,
+  and a lower `team_size` has those with more players refused.
+- A kickoff on the 12-hour clock isn't caught. With a start of `1:00`, a child who arrives at `13:05` is
+  never available.
+- Nor is `1:00` for 13:00 when the kickoff is at 09:00 or earlier, since that's within 8 hours of it.
+- An `ended_at` that slips to before the kickoff, such as `12:40` for `13:40`, calls off a played match that
+  has no substitutions. It then counts toward nobody's daily limit.
+- If a child stays on the sheet through an injury that has no `until`, any minutes after they really came
+  back don't count toward their daily limit.
+- `check` refuses a `next` or `later` that it can't read, such as one whose `start` is `TBD`.
+
+Of the plans:
+- A child can get no time at all, to save a change between breaks. With 20-minute halves and no breaks, one
+  whose limit is 19, or who leaves after 19 minutes, may not play. Short shows it.
+- A team can end short though the daily limits add up to enough, since a fit player isn't rested between
+  breaks. The plan says so.
+- On a day that isn't ordinary, the search can miss the best plan. That's rare with a few children, and
+  common with a dozen or more and three or more matches. It can then use up a child's daily limit early,
+  and give them little or none of a later match. Short doesn't show that, so look at the table that `day`
+  prints. The same goes for an ordinary day that doesn't allow everyone their share.
+- With `keeper_per_period`, an ordinary day's keepers come from a search too. It has only been seen to miss
+  with five or more periods of unequal length, one or two a side, and limits that leave next to nothing
+  to spare.
+- With a break every minute or two, a day whose limits force changes between breaks or handovers can take
+  half a minute to plan.
 
 ## The library
 
@@ -124,9 +159,8 @@ A `Season` can also be built directly. `season.read` fails with a `json.Error`, 
 The proofs are about the reports and plans that the library gives for a season that has been read. That a
 season with no mistakes is accepted, and that the library never panics, are only tested.
 
-They take the records at their word. A child is away only as that match lists, and isn't counted as playing
-then, even if the team sheet has them on. So if a child comes back from an injury that has no `until`,
-their later minutes in that match don't count toward their daily limit.
+They take the records at their word. A child who is listed as away isn't counted as playing then, even if
+the team sheet has them on.
 
 Proved of every plan, for a match by itself or for each match of a day:
 - Each minute of play has a lineup, and no other minute does, so nobody is picked during a stoppage.
@@ -134,8 +168,10 @@ Proved of every plan, for a match by itself or for each match of a day:
   It's short only if everyone on the team who is there and has minutes left that day is on the field.
   That it spends the daily limits so as to keep the team full to the end is only tested.
 - Nobody is picked who isn't on the team that day, has yet to arrive, is injured or is absent.
-- Nobody is picked beyond their own or the league's daily limit, counting that day's played matches and
-  all of the day's plans.
+- Nor is anyone picked while an earlier match that day, played or planned with it, has them away until a
+  time before `24:00`.
+- Nobody is picked beyond the league's daily limit, or their own on the days that it covers, counting that
+  day's played matches and all of the day's plans.
 - Between the permitted breaks, a child who could play on is never taken off, or out of goal.
 - With `keeper_per_period`, a keeper who could play on stays in goal until the period ends, through any
   break or stoppage. That the plan picks a keeper who can finish the period is only tested.
@@ -149,6 +185,7 @@ Proved of every plan, for a match by itself or for each match of a day:
 Proved of every report:
 - A child's total for a day is the minutes of play in which they were there and a team sheet had them on.
 - None of its matches breaks the 8-hour rule.
+- Each child whom a substitution brings on is there in the first minute of play from its time on.
 - In any minute in which a child is counted as playing, exactly one is counted as in goal. That goes
   for the minutes that a plan shows too.
 
@@ -168,6 +205,7 @@ Only tested, against a slow model on random seasons, with sheets that were plann
   the next.
 - That a team sheet is refused just when it can't be true, that the first minute with its keeper away is
   the one named, and that a plan's own entry for "matches" is accepted.
+- That a match is refused for an earlier one's time away just when it has the child available too soon.
 - That a day's entries are accepted, and that a report then has the same minutes as the day's plan.
 
 Only tested, by examples:
@@ -184,11 +222,14 @@ long day. What's proved still holds then.
 - With `keeper_per_period`, the plan is the best on those matches and days too, cut into periods at random.
   Random tests check that a period has one keeper if some child plays all of it or, when there are no
   daily limits, is there for all of it.
-- With a dozen or more children and three or more matches, the search often misses. It can use up a
-  child's daily limit early, and give them little or none of a later match. Short doesn't show that,
-  so look at the table that `day` prints. REVIEWS.md has an example.
+- On 60 ordinary days that allow everyone their share, most with no spell to spare, the plan gives it. The
+  part that finds keepers and shares out the spells is tried by itself on 5,000 more, of up to four periods.
+- Random tests check that a child never counts as less short or less behind, in choosing a plan, unless
+  some match credits them more.
 - A day's plan is never worse than planning and playing its matches one at a time. That's checked on
-  every call, by making both plans and keeping the better. Random tests check it by their own measure.
+  every call, by making both plans and keeping the better. If the day's plan meets every aim down to the
+  shares, an ordinary match in which no way is found to do that alone isn't searched further. Random tests
+  check the rule by their own measure.
 - On 20 matches of seven a side, whose limits leave no minute to spare, the team is kept full. On other
   such matches the search can miss, and the plan then says when the team is short.
 - Random tests check that of two children who are otherwise alike, one who was further behind and still
