@@ -45,12 +45,11 @@ fn compare(season: Season, earlier: Fixture, later: Fixture) fails Problem {
 
   if earlier.date != later.date or earlier.kickoff().minute > later.kickoff().minute { return }
   play = timeline.of(later)
-  squad = season.squad(later.date)
   for away in earlier.time_away_with_end() {
     is_too_soon = play.ticks.any(
       tick => away.covers(away.child, tick.minute) and later.is_available(away.child, tick.minute)
     )
-    if is_too_soon and squad.any(child => child.name == away.child) {
+    if is_too_soon and season.squad(later.date).any(child => child.name == away.child) {
       fail :still_away(away.child, away.until)
     }
   }
