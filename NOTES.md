@@ -85,7 +85,8 @@
 - So a match in `later` may kick off before `next` only if one of the two is called off. One on another
   date is refused even if it's called off.
 - Of several mistakes in planned matches, one in `next` is named first, and then the earliest match's.
-  A wrong date is named before any other mistake in that match.
+  A wrong date is named before any other mistake in that match. Time away that should have been listed
+  again is named last.
 - Of several times that are too long before the kickoff, the earliest is named. The limit covers every
   `until`, even of time away from the start of the day. Only `plan` and `day` apply it to the
   matches that they plan.
