@@ -36,9 +36,7 @@ test "check reports each match and the season" with scenarios {
     Flo           25      15        0        15       -
 
     """
-  with_tool(() => {
-    expect run_command("check -", input: example.utf8_lossy()) == CommandResult { stdout: expected }
-  })
+  expect_result("check", example.utf8_lossy(), CommandResult { stdout: expected })
 }
 
 // Ana and Di have 20 minutes of their daily limit left, Ben has 25, and Eli is 15 behind.
@@ -70,9 +68,7 @@ test "plan drafts the next match" with scenarios {
     Flo           65      55       20        45       -
 
     """
-  with_tool(() => {
-    expect run_command("plan -", input: example.utf8_lossy()) == CommandResult { stdout: expected }
-  })
+  expect_result("plan", example.utf8_lossy(), CommandResult { stdout: expected })
 }
 
 test "a plan in JSON can be added to the season as a played match" with scenarios {
@@ -93,12 +89,10 @@ test "a plan marks a change between breaks, and a team that is short" {
 }
 
 test "planning needs a next match" with scenarios {
-  command = each("plan -", "day -")
-  with_tool(() => {
-    expect run_command(command, input: json.encode(four_children([]))) == CommandResult {
-      exit_code: 1,
-      stderr: "fair-minutes: the season has no \"next\" match to plan\n",
-    }
+  command = each("plan", "day")
+  expect_result(command, json.encode(four_children([])), CommandResult {
+    exit_code: 1,
+    stderr: "fair-minutes: the season has no \"next\" match to plan\n",
   })
 }
 
@@ -121,9 +115,9 @@ test "a mistake in the season exits with 1, and says where it is" with scenarios
       `"matches[0].arrivals[0].at": must be a time on the 24-hour clock, such as 09:30`,
     ),
   )
-  with_tool(() => {
-    expect run_command("check -", input: example_with(old_text, new_text))
-      == CommandResult { exit_code: 1, stderr: "fair-minutes: {message}\n" }
+  expect_result("check", example_with(old_text, new_text), CommandResult {
+    exit_code: 1,
+    stderr: "fair-minutes: {message}\n",
   })
 }
 
@@ -163,24 +157,19 @@ fn refusal(kickoff: Str, problem: Str) -> CommandResult {
 const too_early = "is more than 8 hours before the kickoff, and times are on the 24-hour clock"
 
 test "a played match with a time on the 12-hour clock is refused" with scenarios {
-  command = each("check -", "plan -", "plan --json -")
+  command = each("check", "plan", "plan --json")
   (slip, named) = each(
     (`, "ended_at": "1:40"`, "01:40"),
     (`, "injuries": [{"child": "Ben", "from": "04:59"}]`, "04:59"),
     (`, "absences": [{"child": "Cy", "until": "1:25"}]`, "01:25"),
   )
-  with_tool(() => {
-    expect run_command(command, input: afternoon(slip)) == refusal("13:00", "{named} {too_early}")
-  })
+  expect_result(command, afternoon(slip), refusal("13:00", "{named} {too_early}"))
 }
 
 test "plan names the earliest such time in the next match" with scenarios {
   slips = `, "arrivals": [{"child": "Cy", "at": "3:15"}],`
     + `"stoppages": [{"from": "3:05", "until": "3:08"}]`
-  with_tool(() => {
-    expect run_command("plan -", input: afternoon("", slips))
-      == refusal("15:00", "03:05 {too_early}")
-  })
+  expect_result("plan", afternoon("", slips), refusal("15:00", "03:05 {too_early}"))
 }
 
 test "check accepts just 8 hours before, time away from 00:00, and a slip in next" with scenarios {
@@ -201,14 +190,11 @@ test "check accepts just 8 hours before, time away from 00:00, and a slip in nex
     Cy            20       0        0         0      10
 
     """
-  with_tool(() => {
-    expect run_command("check -", input: afternoon(played, next))
-      == CommandResult { stdout: expected }
-  })
+  expect_result("check", afternoon(played, next), CommandResult { stdout: expected })
 }
 
 test "a keeper who is away while another child plays is refused" with scenarios {
-  command = each("check -", "plan -")
+  command = each("check", "plan")
   (slip, problem) = each(
     (`, "injuries": [{"child": "Ana", "from": "13:05"}]`, "Ana is in goal at 13:05"),
     (`, "absences": [{"child": "Ana"}]`, "Ana is in goal at 13:00"),
@@ -223,10 +209,7 @@ test "a keeper who is away while another child plays is refused" with scenarios 
       "Cy is in goal at 13:10",
     ),
   )
-  with_tool(() => {
-    expect run_command(command, input: afternoon(slip))
-      == refusal("13:00", "{problem}, but isn't available")
-  })
+  expect_result(command, afternoon(slip), refusal("13:00", "{problem}, but isn't available"))
 }
 
 test "an injured keeper's successor may be named as play resumes" with scenarios {
@@ -247,9 +230,7 @@ test "an injured keeper's successor may be named as play resumes" with scenarios
     Cy            40      35        0        35       -
 
     """
-  with_tool(() => {
-    expect run_command("check -", input: afternoon(played)) == CommandResult { stdout: expected }
-  })
+  expect_result("check", afternoon(played), CommandResult { stdout: expected })
 }
 
 test "a file that can't be read exits with 2" with scenarios {
@@ -282,7 +263,7 @@ fn morning_and(later: Str) -> Text {
 }
 
 test "planning refuses a later match that is out of place, and check ignores it" with scenarios {
-  command = each("plan -", "plan --json -", "day -", "day --json -")
+  command = each("plan", "plan --json", "day", "day --json")
   (later, message) = each(
     (
       `{"date": "2027-03-07", "periods": [{"start": "11:00", "minutes": 10}]}`,
@@ -295,7 +276,7 @@ test "planning refuses a later match that is out of place, and check ignores it"
     ),
   )
   with_tool(() => {
-    expect run_command(command, input: morning_and(later))
+    expect run_command("{command} -", input: morning_and(later))
       == CommandResult { exit_code: 1, stderr: "fair-minutes: {message}\n" }
     expect run_command("check -", input: morning_and(later))
       == CommandResult { stdout: run_command("check -", input: morning_and("")).stdout }
@@ -346,9 +327,7 @@ test "day shows each match, the day and the season, with no Left if there is no 
     Ben           32      32       20        12       5
 
     """
-  with_tool(() => {
-    expect run_command("day -", input) == CommandResult { stdout: expected }
-  })
+  expect_result("day", input, CommandResult { stdout: expected })
 }
 
 test "with no later matches, day is plan with the day's table" with scenarios {
@@ -404,7 +383,8 @@ test "a called-off next match keeps its place in the day, and plan still shows i
     == plan_next(four_children([], more: next), PlanOptions { json: false })
 }
 
-// Each is a season with one best plan for its day, and what a command prints for it.
+// A case is a season in NAME.json. What a command should print for it is beside it, such as
+// NAME.check.txt for `check` or NAME.day_json.txt for `day --json`.
 const cases = embed "cases/"
 
 fn case_file(wanted: Str) -> Text {
@@ -412,96 +392,87 @@ fn case_file(wanted: Str) -> Text {
   contents.utf8_lossy()
 }
 
+fn expect_result(command: Str, input: Str, expected: CommandResult) {
+  with_tool(() => { expect run_command("{command} -", input) == expected })
+}
+
+fn expect_case(command: Str, name: Str) {
+  stdout = case_file("{name}.{command.replace(" --", "_")}.txt")
+  expect_result(command, case_file("{name}.json"), CommandResult { stdout })
+}
+
 test "a day's matches are planned together" with scenarios {
-  (command, input, output) = each(
-    ("day -", "rest_first.json", "rest_first.day.txt"),
-    ("plan -", "rest_first.json", "rest_first.plan.txt"),
-    ("day -", "three_matches.json", "three_matches.day.txt"),
-    ("day -", "after_a_match.json", "after_a_match.day.txt"),
-    ("day -", "behind_in_goal.json", "behind_in_goal.day.txt"),
-    ("day --json -", "own_limits.json", "own_limits.day_json.txt"),
+  (command, name) = each(
+    ("day", "rest_first"),
+    ("plan", "rest_first"),
+    ("day", "three_matches"),
+    ("day", "after_a_match"),
+    ("day", "behind_in_goal"),
+    ("day --json", "own_limits"),
   )
-  with_tool(() => {
-    expect run_command(command, input: case_file(input))
-      == CommandResult { stdout: case_file(output) }
-  })
+  expect_case(command, name)
 }
 
 test "keeper_per_period gives each period of a plan one keeper, and check ignores it"
     with scenarios {
-  (command, input, output) = each(
-    ("plan -", "keeper_each_half.json", "keeper_each_half.plan.txt"),
-    ("plan -", "keeper_each_spell.json", "keeper_each_spell.plan.txt"),
-    ("plan -", "long_periods.json", "long_periods.plan.txt"),
-    ("plan -", "keeper_through_stoppage.json", "keeper_through_stoppage.plan.txt"),
-    ("day -", "keeper_each_match.json", "keeper_each_match.day.txt"),
-    ("plan --json -", "one_a_side.json", "one_a_side.plan_json.txt"),
-    ("check -", "keeper_changed_by_hand.json", "keeper_changed_by_hand.check.txt"),
+  (command, name) = each(
+    ("plan", "keeper_each_half"),
+    ("plan", "keeper_each_spell"),
+    ("plan", "long_periods"),
+    ("plan", "keeper_through_stoppage"),
+    ("day", "keeper_each_match"),
+    ("plan --json", "one_a_side"),
+    ("check", "keeper_changed_by_hand"),
   )
-  with_tool(() => {
-    expect run_command(command, input: case_file(input))
-      == CommandResult { stdout: case_file(output) }
-  })
+  expect_case(command, name)
 }
 
 test "keeper_per_period has to be true or false" with scenarios {
-  command = each("check -", "plan -", "day -")
+  command = each("check", "plan", "day")
   value = each(`"yes"`, `"true"`, "1", "null", "[]")
   problem = if value == "null" { "is null" } else { "must be true or false" }
   input = example_with(`"goal_limit"`, "\"keeper_per_period\": {value}, \"goal_limit\"")
-  with_tool(() => {
-    expect run_command(command, input) == CommandResult {
-      exit_code: 1,
-      stderr: "fair-minutes: \"policy.keeper_per_period\": {problem}\n",
-    }
+  expect_result(command, input, CommandResult {
+    exit_code: 1,
+    stderr: "fair-minutes: \"policy.keeper_per_period\": {problem}\n",
   })
 }
 
 test "a match is refused if an earlier one has a child away who is available in it" with scenarios {
   (command, input, away) = each(
-    ("day -", "still_injured.json", "Ben away until 15:00"),
-    ("plan -", "still_injured.json", "Ben away until 15:00"),
-    ("check -", "yet_to_arrive.json", "Cy away until 11:01"),
+    ("day", "still_injured.json", "Ben away until 15:00"),
+    ("plan", "still_injured.json", "Ben away until 15:00"),
+    ("check", "yet_to_arrive.json", "Cy away until 11:01"),
   )
-  with_tool(() => {
-    expect run_command(command, input: case_file(input))
-      == refusal("11:00", "an earlier match has {away}, so list that here too")
-  })
+  expect_result(
+    command,
+    case_file(input),
+    refusal("11:00", "an earlier match has {away}, so list that here too"),
+  )
 }
 
 test "check accepts time away that is over, has no end, is listed again or only reaches next"
     with scenarios {
-  with_tool(() => {
-    expect run_command("check -", input: case_file("back_in_time.json"))
-      == CommandResult { stdout: case_file("back_in_time.check.txt") }
-  })
+  expect_case("check", "back_in_time")
 }
 
 test "a substitution that brings on a child who is away is refused" with scenarios {
-  command = each("check -", "plan -", "day -")
-  with_tool(() => {
-    expect run_command(command, input: case_file("no_until.json"))
-      == refusal("09:00", "Ben comes on at 09:10, but isn't available")
-  })
+  command = each("check", "plan", "day")
+  expect_result(
+    command,
+    case_file("no_until.json"),
+    refusal("09:00", "Ben comes on at 09:10, but isn't available"),
+  )
 }
 
 test "a child may start or stay on while away, and come on if they're back as play resumes"
     with scenarios {
-  with_tool(() => {
-    expect run_command("check -", input: case_file("back_at_half_time.json"))
-      == CommandResult { stdout: case_file("back_at_half_time.check.txt") }
-  })
+  expect_case("check", "back_at_half_time")
 }
 
 test "a child's own limit applies only between its dates" with scenarios {
-  (command, input, output) = each(
-    ("check -", "dated_limits.json", "dated_limits.check.txt"),
-    ("plan -", "limit_begins.json", "limit_begins.plan.txt"),
-  )
-  with_tool(() => {
-    expect run_command(command, input: case_file(input))
-      == CommandResult { stdout: case_file(output) }
-  })
+  (command, name) = each(("check", "dated_limits"), ("plan", "limit_begins"))
+  expect_case(command, name)
 }
 
 test "the day's table has what is left of that day's limits" {
