@@ -484,3 +484,41 @@ test "the day's table has what is left of that day's limits" {
 
     """)
 }
+
+test "check puts matches in order, and owes nothing for lost minutes or before a child joined"
+    with scenarios {
+  expect_case("check", "cut_short")
+}
+
+test "a plan keeps an injured keeper's successor in goal, and says how far over the limit"
+    with scenarios {
+  expect_case("plan", "keeper_injured")
+}
+
+test "a child may be picked before their time away begins, or after an arrival at 24:00"
+    with scenarios {
+  expect_case("day", "away_later")
+}
+
+test "a match that is wholly rained out still takes up time" with scenarios {
+  (command, input, kickoff, kind) = each(
+    ("day", "rained_out_next.json", "10:10", "planned"),
+    ("check", "rained_out_played.json", "10:19", "recorded"),
+  )
+  message = "it starts before another {kind} match has ended"
+  expect_result(command, case_file(input), refusal(kickoff, message))
+}
+
+test "a match that is called off takes up no time, and has an empty plan" with scenarios {
+  expect_case("day", "called_off_next")
+}
+
+test "planning refuses a played match for time away in an earlier one that is called off"
+    with scenarios {
+  message = "an earlier match has Ben away until 10:05, so list that here too"
+  expect_result("plan", case_file("injured_when_called_off.json"), refusal("10:00", message))
+}
+
+test "time away needn't be listed again for a child who has left the team" with scenarios {
+  expect_case("check", "injured_after_leaving")
+}
