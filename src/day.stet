@@ -3,7 +3,7 @@ import time
 import ./cost { Cost, Duty, Entrant, Outcome }
 import ./draft
 import ./fixture { Fixture }
-import ./lineup { Lineup, empty_field }
+import ./lineup { Lineup }
 import ./plan { Plan }
 import ./problem { BadMatch }
 import ./proposal
@@ -52,16 +52,7 @@ pub fn for_matches(season: Season, next: Fixture, later: [Fixture]) -> Day fails
 
   before = report.check(season)
   matches = upcoming.of_day(season, before, next, later)
-  plans = if matches.count(coming => coming.play.ticks.size > 0) > 1 {
-    // The search can miss, so what it finds for the whole day has to earn its place.
-    joint = together(season, before, matches)
-    to_beat = outcome_of(season, joint)
-    separate = one_at_a_time(season, before, matches, to_beat.is_faultless())
-    if to_beat < outcome_of(season, separate) { joint } else { separate }
-  } else {
-    one_at_a_time(season, before, matches, false)
-  }
-
+  plans = best_plans(season, before, matches)
   prove every at, drafted in plans { drafted.fixture == matches[at].fixture }
   prove every drafted in plans {
     every other: Fixture {
@@ -106,26 +97,40 @@ spec fn minutes_planned(plans: [Plan], child: Text) -> Int {
   plans.sum(drafted => draft.played(drafted.frames, child))
 }
 
-// These two are inline so that their caller is the one to prove what `in_turn` requires.
-inline fn one_at_a_time(
-  season: Season,
-  before: Report,
-  matches: [Upcoming],
-  has_faultless_rival: Bool,
-) -> List<Plan> {
-  in_turn(season, before, matches, (at, so_far) => {
-    // These plans have then lost whoever is picked, and such a match is the slowest to search.
-    if has_faultless_rival and proposal.falls_short(season, so_far, matches[at]) {
-      return List.filled(matches[at].play.ticks.size, empty_field)
-    }
+// Plans the matches together, and keeps those plans if they beat planning them one at a time, since
+// the search can miss. It's inline so that its caller is the one to prove what `in_turn` requires.
+inline fn best_plans(season: Season, before: Report, matches: [Upcoming]) -> List<Plan> {
+  if matches.count(coming => coming.play.has_minutes()) <= 1 {
+    return in_turn(season, before, matches, (at, so_far) => {
+      proposal.for_match(season, so_far, matches[at])
+    })
+  }
 
-    proposal.make(season, so_far, [matches[at]])[0]
+  wanted = proposal.for_day(season, before, matches)
+  joint = in_turn(season, before, matches, (at, _) => wanted[at])
+  to_beat = outcome_of(season, joint)
+  separate = in_turn(season, before, matches, (at, so_far) => {
+    lineups_to_rival(to_beat, season, so_far, matches[at])
   })
+
+  if to_beat < outcome_of(season, separate) { joint } else { separate }
 }
 
-inline fn together(season: Season, before: Report, matches: [Upcoming]) -> List<Plan> {
-  wanted = proposal.make(season, before, matches)
-  in_turn(season, before, matches, (at, _) => wanted[at])
+// The lineups for a match by itself, in plans that are only kept if they do as well as `to_beat`.
+// If that is faultless, every match has to be. So where no fair rota is found for an ordinary
+// match, the search is skipped: it would be at its slowest, with next to no chance. The plans are
+// still compared, since the unsearched lineups may happen to be a fair rota that was missed.
+fn lineups_to_rival(
+  to_beat: Outcome,
+  season: Season,
+  before: Report,
+  coming: Upcoming,
+) -> List<Lineup> {
+  if to_beat.is_faultless() and proposal.finds_no_fair_rota(season, before, coming) {
+    proposal.unsearched(coming)
+  } else {
+    proposal.for_match(season, before, coming)
+  }
 }
 
 // `wanted_in` is given a match's position and the season before it, and returns lineups to ask for.

@@ -10,15 +10,15 @@ import ./tally { Tally }
 const max_children = 18
 const max_matches = 5
 
-// Returns each child's role in each spell, or none if the day isn't ordinary or has no allotment.
+// Returns each child's role in each spell, if the day is ordinary and an allotment is found.
 pub fn roles(policy: Policy, entrants: [Entrant], spells: [Spell]) -> List<List<Role>>? {
   needs = try needs_of(policy, entrants, spells)
   allotment = try quota.allot(needs)
   List.filled_by(needs.matches, at => lay_out(needs, allotment, at)).flat_map(by_spell => by_spell)
 }
 
-// Whether the day is ordinary, and yet has no allotment.
-pub fn falls_short(policy: Policy, entrants: [Entrant], spells: [Spell]) -> Bool {
+// Whether the day is ordinary, and yet no allotment is found for it.
+pub fn finds_no_allotment(policy: Policy, entrants: [Entrant], spells: [Spell]) -> Bool {
   needs_of(policy, entrants, spells) is some(needs) and quota.allot(needs) is none
 }
 

@@ -70,7 +70,7 @@ pub fn for_match(season: Season, fixture: Fixture) -> Plan fails BadMatch {
   before = report.check(season)
   coming = upcoming.of(season, before, fixture)
   returns.check(season, [fixture])
-  nearest_to(proposal.make(season, before, [coming])[0], season, before, coming)
+  nearest_to(proposal.for_match(season, before, coming), season, before, coming)
 }
 
 // The plan that keeps the rules, and otherwise has the lineup that is wanted for each tick.

@@ -11,8 +11,13 @@ import ./season { Child, Season }
 import ./timeline { Tick }
 import ./upcoming { Upcoming }
 
+// Returns a lineup for each tick, and saves no minutes for later matches.
+pub fn for_match(season: Season, before: Report, coming: Upcoming) -> List<Lineup> {
+  for_day(season, before, [coming])[0]
+}
+
 // Returns a lineup for each tick of each match.
-pub fn make(season: Season, before: Report, matches: [Upcoming]) -> List<List<Lineup>> {
+pub fn for_day(season: Season, before: Report, matches: [Upcoming]) -> List<List<Lineup>> {
   policy = season.policy
   date = matches[0].fixture.date
   squad = season.squad(date).sorted_by(child => -before.standings[child.name].behind)
@@ -30,11 +35,16 @@ pub fn make(season: Season, before: Report, matches: [Upcoming]) -> List<List<Li
   by_match
 }
 
-// Whether the match is an ordinary one in which a full team can't all have their shares, unless
-// they change between breaks or hand the goal over.
-pub fn falls_short(season: Season, before: Report, coming: Upcoming) -> Bool {
+// Asks for nobody in particular, so the plan takes the first children who can play.
+pub fn unsearched(coming: Upcoming) -> List<Lineup> {
+  List.filled(coming.play.ticks.size, empty_field)
+}
+
+// Whether the match is ordinary, and yet no rota is found that gives a full team their shares with
+// no handovers. Keepers for whole periods come from a search, so such a rota may still exist.
+pub fn finds_no_fair_rota(season: Season, before: Report, coming: Upcoming) -> Bool {
   squad = season.squad(coming.fixture.date)
-  ordinary.falls_short(
+  ordinary.finds_no_allotment(
     season.policy,
     entrants_of(squad, season.policy, before, [coming]),
     spells_of(squad.map(child => child.name), [coming]),

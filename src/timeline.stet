@@ -70,6 +70,9 @@ pub fn of(fixture: Fixture) -> Timeline fails Problem {
   timeline
 }
 
+// A match may have no minutes of play and still take up time, as when it's wholly rained out.
+pub fn Timeline.has_minutes(self) -> Bool { @ticks.size > 0 }
+
 pub spec fn Timeline.minutes(self) -> [Int] { @ticks.map(tick => Int(tick.minute)) }
 
 pub spec fn is_in_order(ticks: [Tick]) -> Bool {
