@@ -1,13 +1,13 @@
 // Plans the next match together with the day's later ones.
 import time
-import ./cost { Cost, Duty, Entrant, Outcome }
+import ./cost { Cost, Duty, Outcome }
 import ./draft
 import ./fixture { Fixture }
 import ./lineup { Lineup }
 import ./plan { Plan }
 import ./problem { BadMatch }
 import ./proposal
-import ./report { MatchReport, Report, place_in_season }
+import ./report { MatchReport, Report }
 import ./returns
 import ./season { PlayedMatch, Season, played_on }
 import ./upcoming { Upcoming }
@@ -108,12 +108,12 @@ inline fn best_plans(season: Season, before: Report, matches: [Upcoming]) -> Lis
 
   wanted = proposal.for_day(season, before, matches)
   joint = in_turn(season, before, matches, (at, _) => wanted[at])
-  to_beat = outcome_of(season, joint)
+  to_beat = outcome_of(season, matches, joint)
   separate = in_turn(season, before, matches, (at, so_far) => {
     lineups_to_rival(to_beat, season, so_far, matches[at])
   })
 
-  if to_beat < outcome_of(season, separate) { joint } else { separate }
+  if to_beat < outcome_of(season, matches, separate) { joint } else { separate }
 }
 
 // The lineups for a match by itself, in plans that are only kept if they do as well as `to_beat`.
@@ -165,7 +165,7 @@ fn in_turn(
 }
 
 // This goes by the plans as they were drafted, and not by what the search expected of them.
-fn outcome_of(season: Season, plans: [Plan]) -> Outcome {
+fn outcome_of(season: Season, matches: [Upcoming], plans: [Plan]) -> Outcome {
   Plan { fixture, before, .. } = plans[0]
   squad = season.squad(fixture.date)
   places = min(season.policy.team_size, squad.size)
@@ -177,17 +177,10 @@ fn outcome_of(season: Season, plans: [Plan]) -> Outcome {
   }
 
   reports = plans.map(drafted => drafted.outcome())
-  for row, child in squad {
-    tallies = reports.map(planned => planned.lines[row].tally)
-    entrant = Entrant {
-      standing: before.standings[child.name],
-      allowance: before.allowance(season.policy, child, fixture.date),
-      available: tallies.map(minutes => minutes.available),
-    }
-
-    own = cost.of(season.policy, entrant, at => Duty {
-      minutes: tallies[at].played,
-      in_goal: tallies[at].in_goal,
+  for row, entrant in proposal.entrants_of(squad, season.policy, before, matches) {
+    own = cost.of(season.policy, entrant, at => {
+      minutes = reports[at].lines[row].tally
+      Duty { minutes: minutes.played, in_goal: minutes.in_goal }
     })
 
     outcome.cost = outcome.cost.replacing(Cost {}, own)
@@ -211,9 +204,10 @@ fn handovers_in(drafted: Plan) -> Int {
 
 // A played match may come after a planned one, if either is called off.
 fn played_or_planned(season: Season, before: Report, plans: [Plan]) -> List<MatchReport> {
-  places = season.matches.map(played => place_in_season(played.fixture.value)).sorted()
+  // `before` is the season's report, which has one match for each of these, in the same order.
+  places = season.matches_in_order().map(played => played.fixture.value.place_in_season())
   played = List.filled_by(places.size, at => (places[at], before.matches[at]))
-  planned = plans.map(drafted => (place_in_season(drafted.fixture), drafted.outcome()))
+  planned = plans.map(drafted => (drafted.fixture.place_in_season(), drafted.outcome()))
   (played + planned)
     .filter(((_, outcome)) => outcome.date == plans[0].fixture.date)
     .sorted_by(((place, _)) => place)
@@ -227,7 +221,7 @@ pub fn Day.after(self) -> read Report { @plans[@plans.size - 1].after }
 
 // The next match is first, unless a later one kicks off before it and either is called off.
 pub fn Day.by_kickoff(self) -> List<Plan> {
-  @plans.sorted_by(drafted => place_in_season(drafted.fixture))
+  @plans.sorted_by(drafted => drafted.fixture.place_in_season())
 }
 
 // The plans as entries for the season's matches.

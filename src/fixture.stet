@@ -1,7 +1,7 @@
 // What is known about a match apart from who plays: its periods, its stoppages and who is away.
 import json { Json }
 import time
-import ./clock { Length, Minute, Time, end_of_day, start_of_day }
+import ./clock { Length, Minute, Time, end_of_day, minutes_in_day, start_of_day }
 import ./problem { Problem }
 
 // A time that is further than this before the kickoff is taken for one on the 12-hour clock.
@@ -39,6 +39,14 @@ pub data TimeAway is Json { child: Text, from: Time = start_of_day, until: Time 
   where from.minute <= until.minute, "time away can't end before it begins"
 
 pub fn Fixture.kickoff(self) -> Time { @periods[0].start }
+
+// The day's number, and the minute of the kickoff.
+pub fn Fixture.start(self) -> (Int, Int) { (@date.day_number(), @kickoff().minute) }
+
+// Matches are sorted by this. One that was called off comes before one that took its kickoff.
+pub fn Fixture.place_in_season(self) -> ((Int, Int), Int) {
+  (@start(), @ended_at?.minute else minutes_in_day)
+}
 
 // Whether the fixture says that something happened then. Time away from 00:00 only means that the
 // child was away from the start.

@@ -51,7 +51,8 @@ pub fn finds_no_fair_rota(season: Season, before: Report, coming: Upcoming) -> B
   )
 }
 
-fn entrants_of(
+// Returns one for each child, in the same order.
+pub fn entrants_of(
   squad: [Child],
   policy: Policy,
   before: Report,

@@ -38,6 +38,7 @@ pub data Standing {
   behind: Minutes = 0,
 }
 
+// The report has a match for each of `season.matches_in_order()`, at the same position.
 pub fn check(season: Season) -> Report fails BadMatch {
   claim if succeeds { result.adds_up(season.children, season.matches) }
   claim if succeeds {
@@ -50,7 +51,7 @@ pub fn check(season: Season) -> Report fails BadMatch {
 
   standings = Map.of(season.children, child => (child.name, Standing {}))
   var report = Report { matches: [], standings }
-  in_order = season.matches.sorted_by(played => place_in_season(played.fixture.value))
+  in_order = season.matches_in_order()
   for done, played in in_order {
     invariant report.adds_up(season.children, in_order[..done])
     invariant every earlier in in_order[..done] { earlier.fixture.value.has_plausible_times() }
@@ -72,15 +73,6 @@ pub spec fn Report.adds_up(self, children: [Child], matches: [PlayedMatch]) -> B
       }
     }
   }
-}
-
-// A match that was called off comes before one that was played at its kickoff instead.
-pub fn place_in_season(fixture: Fixture) -> ((Int, Int), Int) {
-  (start_of(fixture), fixture.ended_at?.minute else minutes_in_day)
-}
-
-fn start_of(fixture: Fixture) -> (Int, Int) {
-  (fixture.date.day_number(), fixture.kickoff().minute)
 }
 
 pub fn blame(fixture: Fixture, take problem: Problem) -> BadMatch {
@@ -134,7 +126,7 @@ pub fn Report.check_can_follow(self, season: Season, fixture: Fixture, play: Tim
     fails Problem {
   if play.end != fixture.kickoff()
       and @matches.last_where(earlier => earlier.end != earlier.kickoff) is some(last)
-      and start_of(fixture) < (last.date.day_number(), last.end.minute) {
+      and fixture.start() < (last.date.day_number(), last.end.minute) {
     fail :before_last_match_ended
   }
 

@@ -62,6 +62,10 @@ pub spec fn played_on(matches: [PlayedMatch], date: time.Date, child: Text) -> I
 // An unknown field is refused, since a misspelled `daily_limit` would otherwise mean no limit.
 pub fn read(source: [u8]) -> Season fails json.Error { json.decode_strict<Season>(source) }
 
+pub fn Season.matches_in_order(self) -> List<PlayedMatch> {
+  @matches.sorted_by(played => played.fixture.value.place_in_season())
+}
+
 // The children who are on the team on that day.
 pub fn Season.squad(self, date: time.Date) -> List<Child> {
   claim result == @children.filter(child => child.is_on_team(date))

@@ -2,7 +2,7 @@
 import ./clock { start_of_day }
 import ./fixture { Fixture }
 import ./problem { BadMatch }
-import ./report { Report, blame, place_in_season }
+import ./report { Report, blame }
 import ./returns
 import ./season { Season }
 import ./timeline { Timeline }
@@ -40,7 +40,7 @@ pub fn of_day(season: Season, before: Report, next: Fixture, later: [Fixture]) -
     }
   }
 
-  in_order = [next] + later.sorted_by(place_in_season)
+  in_order = [next] + later.sorted_by(fixture => fixture.place_in_season())
   var matches = List<Upcoming>(), last_end = start_of_day
   for done, fixture in in_order {
     invariant matches.map(coming => coming.fixture) == in_order[..done]
