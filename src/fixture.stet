@@ -2,7 +2,7 @@
 import json { Json }
 import time
 import ./clock { Length, Minute, Time, end_of_day, minutes_in_day, start_of_day }
-import ./problem { Problem }
+import ./problem { BadMatch, Problem }
 
 // A time that is further than this before the kickoff is taken for one on the 12-hour clock.
 pub const max_hours_early = 8
@@ -46,6 +46,11 @@ pub fn Fixture.start(self) -> (Int, Int) { (@date.day_number(), @kickoff().minut
 // Matches are sorted by this. One that was called off comes before one that took its kickoff.
 pub fn Fixture.place_in_season(self) -> ((Int, Int), Int) {
   (@start(), @ended_at?.minute else minutes_in_day)
+}
+
+// Says that this is the match with the problem.
+pub fn Fixture.blame(self, take problem: Problem) -> BadMatch {
+  BadMatch { date: @date, kickoff: @kickoff(), problem }
 }
 
 // Whether the fixture says that something happened then. Time away from 00:00 only means that the

@@ -11,7 +11,7 @@ import ./returns
 import ./season { Child, PlayedMatch, Season, played_on }
 import ./sheet { only_named_children_play }
 import ./tally { Tally }
-import ./timeline { Timeline }
+import ./timeline { Timeline, is_called_off }
 
 // The matches are in the order that they were played, and the standings are by name.
 pub data Report { matches: List<MatchReport>, standings: Map<Text, Standing> }
@@ -57,7 +57,7 @@ pub fn check(season: Season) -> Report fails BadMatch {
     invariant every earlier in in_order[..done] { earlier.fixture.value.has_plausible_times() }
     invariant every earlier in in_order[..done] { earlier.counts_substitutes() }
 
-    report.add_played(season, played) catch problem { fail blame(played.fixture.value, problem) }
+    report.add_played(season, played) catch problem { fail played.fixture.value.blame(problem) }
   }
 
   returns.check(season, [])
@@ -73,10 +73,6 @@ pub spec fn Report.adds_up(self, children: [Child], matches: [PlayedMatch]) -> B
       }
     }
   }
-}
-
-pub fn blame(fixture: Fixture, take problem: Problem) -> BadMatch {
-  BadMatch { date: fixture.date, kickoff: fixture.kickoff(), problem }
 }
 
 fn Report.add_played(edit self, season: Season, played: PlayedMatch) fails Problem {
@@ -120,12 +116,11 @@ fn Report.add_played(edit self, season: Season, played: PlayedMatch) fails Probl
   }
 }
 
-// Fails unless the fixture comes after every match so far, and names only the season's children. A
-// match that was called off ends at its kickoff, so it is never in another's way.
+// Fails unless the fixture comes after every match so far, and names only the season's children.
 pub fn Report.check_can_follow(self, season: Season, fixture: Fixture, play: Timeline)
     fails Problem {
-  if play.end != fixture.kickoff()
-      and @matches.last_where(earlier => earlier.end != earlier.kickoff) is some(last)
+  if not is_called_off(fixture.kickoff(), play.end)
+      and @matches.last_where(other => not is_called_off(other.kickoff, other.end)) is some(last)
       and fixture.start() < (last.date.day_number(), last.end.minute) {
     fail :before_last_match_ended
   }

@@ -1,7 +1,6 @@
 // Compares a day's matches, so that none has a child back sooner than an earlier one says.
 import ./fixture { Fixture }
 import ./problem { BadMatch, Problem }
-import ./report { blame }
 import ./season { Season }
 import ./timeline
 
@@ -23,7 +22,7 @@ pub fn check(season: Season, planned: [Fixture]) fails BadMatch {
     for compared, earlier in fixtures {
       invariant every other in fixtures[..compared] { agree(season, other, later) }
 
-      compare(season, earlier, later) catch problem { fail blame(later, problem) }
+      compare(season, earlier, later) catch problem { fail later.blame(problem) }
     }
   }
 }

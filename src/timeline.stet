@@ -11,6 +11,12 @@ pub data Tick { minute: Minute, is_break: Bool, starts_period: Bool }
 
 pub data Timeline { ticks: List<Tick>, end: Time }
 
+// A match that is called off takes up no time, so it is never in another's way.
+pub fn is_called_off(kickoff: Time, end: Time) -> Bool { end == kickoff }
+
+// A match may have no minutes of play without being called off, as when it's wholly rained out.
+pub fn Timeline.has_minutes(self) -> Bool { @ticks.size > 0 }
+
 pub fn of(fixture: Fixture) -> Timeline fails Problem {
   claim if succeeds { fixture.has_plausible_times() }
 
@@ -69,9 +75,6 @@ pub fn of(fixture: Fixture) -> Timeline fails Problem {
   proof no_play_between(fixture, fixture.periods.size, timeline.end.minute, minutes_in_day)
   timeline
 }
-
-// A match may have no minutes of play and still take up time, as when it's wholly rained out.
-pub fn Timeline.has_minutes(self) -> Bool { @ticks.size > 0 }
 
 pub spec fn Timeline.minutes(self) -> [Int] { @ticks.map(tick => Int(tick.minute)) }
 

@@ -2,10 +2,10 @@
 import ./clock { start_of_day }
 import ./fixture { Fixture }
 import ./problem { BadMatch }
-import ./report { Report, blame }
+import ./report { Report }
 import ./returns
 import ./season { Season }
-import ./timeline { Timeline }
+import ./timeline { Timeline, is_called_off }
 
 // A match that has passed the checks, and its minutes of play.
 pub type Upcoming { pub readonly fixture: Fixture, pub readonly play: Timeline }
@@ -19,8 +19,8 @@ pub type Upcoming { pub readonly fixture: Fixture, pub readonly play: Timeline }
 pub fn of(season: Season, before: Report, fixture: Fixture) -> Upcoming fails BadMatch {
   claim if succeeds { result.fixture == fixture }
 
-  play = timeline.of(fixture) catch problem { fail blame(fixture, problem) }
-  before.check_can_follow(season, fixture, play) catch problem { fail blame(fixture, problem) }
+  play = timeline.of(fixture) catch problem { fail fixture.blame(problem) }
+  before.check_can_follow(season, fixture, play) catch problem { fail fixture.blame(problem) }
   Upcoming { fixture, play }
 }
 
@@ -45,13 +45,11 @@ pub fn of_day(season: Season, before: Report, next: Fixture, later: [Fixture]) -
   for done, fixture in in_order {
     invariant matches.map(coming => coming.fixture) == in_order[..done]
 
-    if fixture.date != next.date { fail blame(fixture, :on_another_day) }
+    if fixture.date != next.date { fail fixture.blame(:on_another_day) }
     checked = of(season, before, fixture)
-
-    // A match that is called off ends at its kickoff, and is never in another's way.
-    if checked.play.end != fixture.kickoff() {
+    if not is_called_off(fixture.kickoff(), checked.play.end) {
       if fixture.kickoff().minute < last_end.minute {
-        fail blame(fixture, :before_planned_match_ended)
+        fail fixture.blame(:before_planned_match_ended)
       }
 
       last_end = checked.play.end
