@@ -68,8 +68,7 @@ pub fn for_match(season: Season, fixture: Fixture) -> Plan fails BadMatch {
   }
 
   before = report.check(season)
-  coming = upcoming.of(season, before, fixture)
-  returns.check(season, [fixture])
+  coming = upcoming.of_day(season, before, fixture, [])[0]
   nearest_to(proposal.for_match(season, before, coming), season, before, coming)
 }
 

@@ -15,16 +15,8 @@ pub type Upcoming { pub readonly fixture: Fixture, pub readonly play: Timeline }
     not @fixture.has_stoppage_at(tick.minute) and tick.is_marked_for(@fixture)
   }
 
-// `before` is the report of the season's played matches.
-pub fn of(season: Season, before: Report, fixture: Fixture) -> Upcoming fails BadMatch {
-  claim if succeeds { result.fixture == fixture }
-
-  play = timeline.of(fixture) catch problem { fail fixture.blame(problem) }
-  before.check_can_follow(season, fixture, play) catch problem { fail fixture.blame(problem) }
-  Upcoming { fixture, play }
-}
-
-// Returns `next`, and then the later matches in order of kickoff.
+// Returns `next`, and then the later matches in order of kickoff. `before` is the report of the
+// season's played matches.
 pub fn of_day(season: Season, before: Report, next: Fixture, later: [Fixture]) -> List<Upcoming>
     fails BadMatch {
   claim if succeeds {
@@ -46,7 +38,7 @@ pub fn of_day(season: Season, before: Report, next: Fixture, later: [Fixture]) -
     invariant matches.map(coming => coming.fixture) == in_order[..done]
 
     if fixture.date != next.date { fail fixture.blame(:on_another_day) }
-    checked = of(season, before, fixture)
+    checked = check_one(season, before, fixture)
     if not is_called_off(fixture.kickoff(), checked.play.end) {
       if fixture.kickoff().minute < last_end.minute {
         fail fixture.blame(:before_planned_match_ended)
@@ -60,6 +52,15 @@ pub fn of_day(season: Season, before: Report, next: Fixture, later: [Fixture]) -
 
   returns.check(season, in_order)
   matches
+}
+
+// This is private, so that no match is planned until it has been compared with the day's others.
+fn check_one(season: Season, before: Report, fixture: Fixture) -> Upcoming fails BadMatch {
+  claim if succeeds { result.fixture == fixture }
+
+  play = timeline.of(fixture) catch problem { fail fixture.blame(problem) }
+  before.check_can_follow(season, fixture, play) catch problem { fail fixture.blame(problem) }
+  Upcoming { fixture, play }
 }
 
 // The next match is first, and each of the later ones follows once.
