@@ -22,8 +22,8 @@ type Rota {
   total: Cost,
 }
 
-// How many steps the search may take before it settles for the best rota that it has found. An
-// ordinary match takes a fraction of a second, and this keeps a huge one from taking hours.
+// How many steps the search may take before it settles for the best rota that it has found. A
+// typical match takes a fraction of a second, and this keeps a huge one from taking hours.
 const default_effort = 10_000_000
 
 // Returns each child's role in each spell.

@@ -6,6 +6,10 @@ const restarts = 100
 const exchanges_per_restart = 4
 const steps_per_spell_exchanged = 4  // Two children are weighed, and then again as it's undone.
 
+// An exchange with another child, which would be a gain if it cost them nothing. A chain only goes
+// on from one of these.
+data Lead { spell: Int, other: Int }
+
 // Spells of unequal length can trap a search in a rota that no chain of exchanges improves, so this
 // shakes the best one up and tries again. The seed is fixed, so a season always gets the same plan.
 fn search(take first: Rota, effort: Size) -> Rota {
@@ -40,7 +44,7 @@ fn Rota.improve(edit self, edit steps_left: Int) {
       _ = @extend_chain(child, @total, edit in_chain, edit steps_left)
       for other in 0..child {
         if steps_left <= 0 { return }
-        @try_trade(child, other)
+        @try_trading_days(child, other)
         steps_left -= @spells.size
       }
     }
@@ -60,46 +64,18 @@ fn Rota.extend_chain(
   edit steps_left: Int,
 ) -> Bool {
   in_chain[child] = true
-  var leads = List<(Int, Int)>()
+  var leads = List<Lead>()
   for spell in 0..@spells.size {
     if steps_left <= 0 { return false }
-    steps_left -= @entrants.size
-    for role in Role.all {
-      if role == @roles[spell][child] { continue }
-      if @is_for_period(role) or @is_for_period(@roles[spell][child]) { continue }
-
-      // Only go on from a chain that would be a gain if it cost the next child nothing.
-      total_so_far = @total_if(spell, child, role)
-      if total_so_far >= target { continue }
-      for other in 0..@entrants.size {
-        if @roles[spell][other] != role { continue }
-        others_cost = @cost_if(spell, other, @roles[spell][child])
-        if total_so_far.replacing(@costs[other], others_cost) < target {
-          @exchange(spell, child, other)
-          return true
-        }
-
-        if not in_chain[other] { leads.push((spell, other)) }
-      }
-    }
-
-    // An exchange with a period's keeper covers several spells, so it's made in order to be
-    // weighed.
-    if not (@policy.keeper_per_period and @spells[spell].starts_period) { continue }
-    (first, end) = @period_around(spell)
-    for other in 0..@entrants.size {
-      if other == child or not @exchanges_period(spell, child, other) { continue }
-      steps_left -= (end - first) * steps_per_spell_exchanged
-      others_cost = @costs[other]
-      @exchange(spell, child, other)
-      if @total < target { return true }
-      total_so_far = @total.replacing(@costs[other], others_cost)
-      @exchange(spell, child, other)
-      if total_so_far < target and not in_chain[other] { leads.push((spell, other)) }
+    if @try_in_spell(spell, child, target, edit leads, edit steps_left) { return true }
+    if @policy.keeper_per_period
+        and @spells[spell].starts_period
+        and @try_for_period(spell, child, target, edit leads, edit steps_left) {
+      return true
     }
   }
 
-  for (spell, other) in leads {
+  for Lead { spell, other } in leads {
     if in_chain[other] { continue }
     @exchange(spell, child, other)
     if @extend_chain(other, target, edit in_chain, edit steps_left) { return true }
@@ -109,9 +85,65 @@ fn Rota.extend_chain(
   false
 }
 
-// Has two children trade their whole matches, if that's better. This is what gives the longer match
-// to the one who is further behind, when no single exchange is a gain.
-fn Rota.try_trade(edit self, one: Int, other: Int) {
+// Makes the child's first exchange in that spell alone that brings the total below `target`, and
+// returns whether there was one. It adds the leads that it passes.
+fn Rota.try_in_spell(
+  edit self,
+  spell: Int,
+  child: Int,
+  target: Cost,
+  edit leads: List<Lead>,
+  edit steps_left: Int,
+) -> Bool {
+  steps_left -= @entrants.size
+  own_role = @roles[spell][child]
+  if @is_for_period(own_role) { return false }
+  for role in Role.all {
+    if role == own_role or @is_for_period(role) { continue }
+    total_so_far = @total_if(spell, child, role)
+    if total_so_far >= target { continue }
+    for other in 0..@entrants.size {
+      if @roles[spell][other] != role { continue }
+      if total_so_far.replacing(@costs[other], @cost_if(spell, other, own_role)) < target {
+        @exchange(spell, child, other)
+        return true
+      }
+
+      leads.push(Lead { spell, other })
+    }
+  }
+
+  false
+}
+
+// Does the same for exchanges with the keeper of the period that starts with that spell. Each of
+// these covers several spells, so it has to be made in order to be weighed.
+fn Rota.try_for_period(
+  edit self,
+  spell: Int,
+  child: Int,
+  target: Cost,
+  edit leads: List<Lead>,
+  edit steps_left: Int,
+) -> Bool {
+  (first, end) = @period_around(spell)
+  for other in 0..@entrants.size {
+    if other == child or not @exchanges_period(spell, child, other) { continue }
+    steps_left -= (end - first) * steps_per_spell_exchanged
+    others_cost = @costs[other]
+    @exchange(spell, child, other)
+    if @total < target { return true }
+    total_so_far = @total.replacing(@costs[other], others_cost)
+    @exchange(spell, child, other)
+    if total_so_far < target { leads.push(Lead { spell, other }) }
+  }
+
+  false
+}
+
+// Has two children trade their whole days, if that's better. This is what gives the longer day to
+// the one who is further behind, when no single exchange is a gain.
+fn Rota.try_trading_days(edit self, one: Int, other: Int) {
   before = @total
   for spell in 0..@spells.size { @swap_roles(spell, one, other) }
   if @total < before { return }
