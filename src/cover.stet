@@ -1,6 +1,7 @@
 // Plans matches minute by minute, for when a rota leaves gaps. A rota only has whole spells, so it
 // can't tell who will cover for a child who comes off, or when a daily limit will run out.
 import random
+import ./clock { Length }
 import ./cost { Cost, Duty, Entrant, Outcome }
 import ./guarantee { Policy }
 import ./rota { Role }
@@ -14,28 +15,36 @@ pub data Stretch {
   is_there: List<Bool>,
 }
 
-// Who is asked first to fill an empty place in one spell, and who to fill an empty goal. Each list
-// has every child once.
+// Who is asked first to fill an empty place, and who to fill an empty goal. Each list has every
+// child once.
 data Queues { players: List<Int>, keepers: List<Int> }
 
-// Children, matches and spells are known by their positions.
+// Children and matches are known by their positions.
 type Cover {
   policy: Policy,
   matches: Size,
   entrants: List<Entrant>,
   stretches: List<Stretch>,
   queues: List<Queues>,
-  is_split: Bool = false,  // Whether every stretch begins a spell, and not just one after a break.
+  queues_used: List<Int>,  // For each stretch, a position in `queues`. Several may share one.
 }
 
-// Two children trade places in one of a spell's queues, or in both.
-data Swap { spell: Int, one: Int, other: Int, in_players: Bool = true, in_keepers: Bool = true }
+// How a day stands, partway through being played.
+data Field {
+  roles: List<Role>,
+  minutes_left: List<Length>,
+  duties: List<List<Duty>>,  // By match, and then by child.
+  last_keeper: Int? = none,  // In this period, even if the field has since emptied.
+}
+
+// Two children trade places in one or both of the queues at that position.
+data Swap { at: Int, one: Int, other: Int, in_players: Bool = true, in_keepers: Bool = true }
 
 const restarts = 50
-const spells_per_restart = 2
-const tries_per_role = 40  // Each child has a role in each spell.
+const shuffles_per_restart = 2
+const tries_per_child = 40  // For each pair of queues.
 
-// An ordinary match takes a fraction of a second. This keeps a huge one from taking hours.
+// A typical match takes a fraction of a second. This keeps a huge one from taking hours.
 const effort = 500_000_000
 
 // Returns each child's role in each minute. `rota` has their roles in each spell.
@@ -46,7 +55,15 @@ pub fn choose(
   stretches: [Stretch],
   rota: [List<Role>],
 ) -> List<List<Role>> {
-  var cover = Cover { policy, matches, entrants, stretches, queues: rota.map(Queues.of) }
+  var cover = Cover {
+    policy,
+    matches,
+    entrants,
+    stretches,
+    queues: rota.map(Queues.of),
+    queues_used: spell_of_each(stretches),
+  }
+
   outcome = cover.outcome()
   has_gaps = outcome.empty_places > 0 or outcome.handovers > 0 or outcome.changes_between_breaks > 0
   if entrants.size > 0 and has_gaps {
@@ -70,17 +87,22 @@ fn Queues.of(roles: [Role]) -> Queues {
   }
 }
 
-// Makes each stretch a spell of its own, without changing the plan. A queue always prefers the same
-// one of two children, but it may be best to start with one, and later call on the other first.
-fn Cover.split_queues(edit self) {
-  var queues = List<Queues>(), spell = -1
-  for stretch in @stretches {
+// A spell lasts from one break to the next.
+fn spell_of_each(stretches: [Stretch]) -> List<Int> {
+  var spells = List<Int>(), spell = -1
+  for stretch in stretches {
     if stretch.is_break { spell += 1 }
-    queues.push(@queues[spell])
+    spells.push(spell)
   }
 
-  @queues = queues
-  @is_split = true
+  spells
+}
+
+// Gives each stretch its own queues, without changing the plan. A queue always prefers the same one
+// of two children, but it may be best to start with one, and later call on the other first.
+fn Cover.split_queues(edit self) {
+  @queues = @queues_used.map(at => @queues[at])
+  @queues_used = List.filled_by(@queues.size, at => Int(at))
 }
 
 fn Cover.outcome(self) -> Outcome {
@@ -90,96 +112,108 @@ fn Cover.outcome(self) -> Outcome {
 // Plays the matches by their queues. `hold` is told each set of roles, and how many minutes it
 // lasts.
 fn Cover.play(self, hold: fn([Role], Size)) -> Outcome {
-  var roles = List.filled(@entrants.size, Role.bench)
-  var left = @entrants.map(entrant => entrant.allowance)
-  var duties = List.filled_by(@matches, _ => List.filled(@entrants.size, Duty {}))
-  var outcome = Outcome {}, spell = -1, last_keeper: Int? = none
-  for stretch in @stretches {
-    if stretch.is_break or @is_split { spell += 1 }
-    if stretch.starts_period { last_keeper = none }
-    if stretch.is_break {
-      keeper_stays = @policy.keeper_per_period and not stretch.starts_period
-      for edit role in roles {
-        if not (keeper_stays and role == :goal) { role = :bench }
-      }
-    }
-
+  var field = Field.new(@entrants, @matches), outcome = Outcome {}
+  places = min(@policy.team_size, @entrants.size)
+  for at, stretch in @stretches {
+    if stretch.is_break { field.take_break(@policy, stretch) }
     var elapsed = 0
     while elapsed < stretch.minutes {
-      is_changed = @fill_places(edit roles, @queues[spell], child => {
-        stretch.is_there[child] and left[child] > 0
-      })
-
+      (players, is_changed) = field.fill_places(places, @queues[@queues_used[at]], stretch)
       if is_changed and (elapsed > 0 or not stretch.is_break) {
         outcome.changes_between_breaks += 1
       }
 
-      if @policy.keeper_per_period and roles.find(:goal) is some(keeper) {
-        if last_keeper is some(last) and last != keeper { outcome.handovers += 1 }
-        last_keeper = keeper
-      }
-
-      var minutes = stretch.minutes - elapsed, empty = min(@policy.team_size, roles.size)
-      for child, role in roles {
-        if role == :bench { continue }
-        minutes = min(minutes, left[child])
-        empty -= 1
-      }
-
-      for child, role in roles {
-        if role == :bench { continue }
-        left[child] -= minutes
-        edit duty = duties[stretch.in_match][child]
-        duty.minutes += minutes
-        if role == :goal { duty.in_goal += minutes }
-      }
-
-      outcome.empty_places += empty * minutes
-      hold(roles, minutes)
+      if @policy.keeper_per_period and field.note_handover() { outcome.handovers += 1 }
+      minutes = field.play_on(stretch.in_match, stretch.minutes - elapsed)
+      outcome.empty_places += (places - players) * minutes
+      hold(field.roles, minutes)
       elapsed += minutes
     }
   }
 
   for child, entrant in @entrants {
     outcome.cost =
-      outcome.cost.replacing(Cost {}, cost.of(@policy, entrant, at => duties[at][child]))
+      outcome.cost.replacing(Cost {}, cost.of(@policy, entrant, at => field.duties[at][child]))
   }
 
   outcome
 }
 
-// Takes off those who can't play, and fills the team and its goal. Returns whether anyone moved.
-fn Cover.fill_places(
-  self,
-  edit roles: List<Role>,
-  queues: Queues,
-  can_play: fn(Int) -> Bool,
-) -> Bool {
+fn Field.new(entrants: [Entrant], matches: Size) -> Field {
+  Field {
+    roles: List.filled(entrants.size, Role.bench),
+    minutes_left: entrants.map(entrant => entrant.allowance),
+    duties: List.filled_by(matches, _ => List.filled(entrants.size, Duty {})),
+  }
+}
+
+// Everyone comes off before that stretch, apart from a keeper who has to finish the period.
+fn Field.take_break(edit self, policy: Policy, stretch: Stretch) {
+  if stretch.starts_period { @last_keeper = none }
+  keeper_stays = policy.keeper_per_period and not stretch.starts_period
+  for edit role in @roles {
+    if not (keeper_stays and role == :goal) { role = :bench }
+  }
+}
+
+// Takes off those who can't play, and fills the team and its goal. Returns how many are then
+// playing, and whether anyone moved.
+fn Field.fill_places(edit self, places: Int, queues: Queues, stretch: Stretch) -> (Int, Bool) {
   var is_changed = false, players = 0
-  for child, edit role in roles {
-    if role == :bench { continue }
-    if can_play(child) {
+  for child in 0..@roles.size {
+    if @roles[child] == :bench { continue }
+    if @can_play(child, stretch) {
       players += 1
     } else {
-      role = :bench
+      @roles[child] = :bench
       is_changed = true
     }
   }
 
   for child in queues.players {
-    if players == @policy.team_size { break }
-    if roles[child] != :bench or not can_play(child) { continue }
-    roles[child] = :outfield
+    if players == places { break }
+    if @roles[child] != :bench or not @can_play(child, stretch) { continue }
+    @roles[child] = :outfield
     players += 1
     is_changed = true
   }
 
-  if not roles.has(:goal)
-      and queues.keepers.first_where(child => roles[child] != :bench) is some(keeper) {
-    roles[keeper] = :goal
+  if not @roles.has(:goal)
+      and queues.keepers.first_where(child => @roles[child] != :bench) is some(keeper) {
+    @roles[keeper] = :goal
   }
 
-  is_changed
+  (players, is_changed)
+}
+
+fn Field.can_play(self, child: Int, stretch: Stretch) -> Bool {
+  stretch.is_there[child] and @minutes_left[child] > 0
+}
+
+// Remembers who is in goal, and returns whether they took it from another in this period.
+fn Field.note_handover(edit self) -> Bool {
+  keeper = @roles.find(:goal) else return false
+  is_handover = @last_keeper is some(last) and last != keeper
+  @last_keeper = keeper
+  is_handover
+}
+
+// Plays for at most that long, or until a player's limit runs out, and returns the minutes.
+fn Field.play_on(edit self, in_match: Int, at_most: Size) -> Size {
+  var minutes = at_most
+  for child, role in @roles {
+    if role != :bench { minutes = min(minutes, @minutes_left[child]) }
+  }
+
+  for child, role in @roles {
+    if role == :bench { continue }
+    @minutes_left[child] -= minutes
+    edit duty = @duties[in_match][child]
+    duty.minutes += minutes
+    if role == :goal { duty.in_goal += minutes }
+  }
+
+  minutes
 }
 
 // Improves the queues, and then again from several shaken copies of the best so far. The seed is
@@ -190,14 +224,14 @@ fn search(take first: Cover) -> Cover {
   // The roles can change with each stretch, and whenever a child's daily limit runs out.
   children = best.entrants.size
   steps_per_try = children * (best.stretches.size + children)
-  tries = min(tries_per_role * children * best.queues.size, effort / restarts / steps_per_try)
+  tries = min(tries_per_child * children * best.queues.size, effort / restarts / steps_per_try)
   best.improve(tries, edit rng)
 
   // A day's matches are also planned one at a time, so the more it has, the less is spent here.
   steps_per_restart = max(tries * steps_per_try, 1)
   for _ in 0..min(restarts, effort / best.matches / steps_per_restart) {
     var trial = copy best
-    for _ in 0..spells_per_restart {
+    for _ in 0..shuffles_per_restart {
       edit queues = trial.queues[rng.below(trial.queues.size)]
       rng.shuffle(edit queues.players)
       rng.shuffle(edit queues.keepers)
@@ -207,7 +241,7 @@ fn search(take first: Cover) -> Cover {
     if trial.outcome() <= best.outcome() { best = trial }
   }
 
-  best.trade_matches(tries)
+  best.trade_days(tries)
   best
 }
 
@@ -217,9 +251,9 @@ fn Cover.improve(edit self, tries: Int, edit rng: random.Rng) {
   for _ in 0..tries { @keep_unless_worse(@random_swaps(edit rng), edit least) }
 }
 
-// Has pairs of children trade their whole matches, for as long as that's a gain. Of two who are
-// alike, this gives the better match to the one who is further behind.
-fn Cover.trade_matches(edit self, tries: Int) {
+// Has pairs of children trade their whole days, for as long as that's a gain. Of two who are
+// alike, this gives the better day to the one who is further behind.
+fn Cover.trade_days(edit self, tries: Int) {
   var least = @outcome(), tries_left = tries
   loop {
     before = least
@@ -227,7 +261,7 @@ fn Cover.trade_matches(edit self, tries: Int) {
       for other in 0..one {
         if tries_left == 0 { return }
         tries_left -= 1
-        swaps = List.filled_by(@queues.size, spell => Swap { spell, one, other })
+        swaps = List.filled_by(@queues.size, at => Swap { at, one, other })
         @keep_unless_worse(swaps, edit least)
       }
     }
@@ -255,7 +289,7 @@ fn Cover.random_swaps(self, edit rng: random.Rng) -> List<Swap> {
     other = rng.below(@entrants.size)
     in_players = rng.chance(0.75)
     in_keepers = not in_players or rng.chance(0.5)
-    swaps.push(Swap { spell: rng.below(@queues.size), one, other, in_players, in_keepers })
+    swaps.push(Swap { at: rng.below(@queues.size), one, other, in_players, in_keepers })
     if rng.chance(0.5) { one = other }
   }
 
@@ -263,7 +297,7 @@ fn Cover.random_swaps(self, edit rng: random.Rng) -> List<Swap> {
 }
 
 fn Cover.apply(edit self, swap: Swap) {
-  edit queues = @queues[swap.spell]
+  edit queues = @queues[swap.at]
   if swap.in_players { trade(edit queues.players, swap.one, swap.other) }
   if swap.in_keepers { trade(edit queues.keepers, swap.one, swap.other) }
 }
