@@ -4,7 +4,7 @@ import random
 import ./clock { Length }
 import ./cost { Cost, Duty, Entrant, Outcome }
 import ./guarantee { Policy }
-import ./rota { Role }
+import ./spells { Role }
 
 // Minutes of play in which nobody arrives or leaves. Only the first may follow a break.
 pub data Stretch {

@@ -4,7 +4,7 @@ import ./clock { minutes_in_day }
 import ./cost { Entrant }
 import ./guarantee { Policy }
 import ./quota { Allotment, Needs }
-import ./rota { Role, Spell }
+import ./spells { Role, Spell }
 import ./tally { Tally }
 
 const max_children = 18

@@ -6,8 +6,9 @@ import ./guarantee { Policy }
 import ./lineup { Lineup, empty_field }
 import ./ordinary
 import ./report { Report }
-import ./rota { Role, Spell }
+import ./rota
 import ./season { Child, Season }
+import ./spells { Role, Spell }
 import ./timeline { Tick }
 import ./upcoming { Upcoming }
 

@@ -5,11 +5,7 @@ import random
 import ./cost { Cost, Duty, Entrant }
 import ./guarantee { Policy }
 import ./ordinary
-
-pub type Role = bench | outfield | goal
-
-// `present` is how many of the spell's minutes each child is available for.
-pub data Spell { in_match: Int, minutes: Size, starts_period: Bool, present: List<Size> }
+import ./spells { Role, Spell }
 
 // Children, matches and spells are known by their positions.
 type Rota {
