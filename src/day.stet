@@ -176,7 +176,7 @@ fn outcome_of(season: Season, matches: [Upcoming], plans: [Plan]) -> Outcome {
     outcome.changes_between_breaks += drafted.changes().count(change => not change.is_at_break)
   }
 
-  reports = plans.map(drafted => drafted.outcome())
+  reports = plans.map(drafted => drafted.match_report())
   for row, entrant in proposal.entrants_of(squad, season.policy, before, matches) {
     own = cost.of(season.policy, entrant, at => {
       minutes = reports[at].lines[row].tally
@@ -207,11 +207,11 @@ fn played_or_planned(season: Season, before: Report, plans: [Plan]) -> List<Matc
   // `before` is the season's report, which has one match for each of these, in the same order.
   places = season.matches_in_order().map(played => played.fixture.value.place_in_season())
   played = List.filled_by(places.size, at => (places[at], before.matches[at]))
-  planned = plans.map(drafted => (drafted.fixture.place_in_season(), drafted.outcome()))
+  planned = plans.map(drafted => (drafted.fixture.place_in_season(), drafted.match_report()))
   (played + planned)
-    .filter(((_, outcome)) => outcome.date == plans[0].fixture.date)
+    .filter(((_, figures)) => figures.date == plans[0].fixture.date)
     .sorted_by(((place, _)) => place)
-    .map(((_, outcome)) => outcome)
+    .map(((_, figures)) => figures)
 }
 
 pub fn Day.next(self) -> read Plan { @plans[0] }

@@ -9,7 +9,7 @@ fn fixture_on(day: Int, start: Str, more: Str = "") -> Fixture {
 }
 
 fn minutes_played(drafted: Plan) -> List<Int> {
-  drafted.outcome().lines.map(line => Int(line.tally.played))
+  drafted.match_report().lines.map(line => Int(line.tally.played))
 }
 
 // One at a time, the two would play all of the first three matches, and none of the fourth.
@@ -83,7 +83,7 @@ test "the child who is furthest behind doesn't have their limit used up in goal"
   }
 
   planned = for_matches(team, fixture_on(6, "09:00"), [fixture_on(6, "11:00")])
-  expect planned.plans.map(drafted => drafted.outcome().lines[furthest].credited) == [20, 20]
+  expect planned.plans.map(drafted => drafted.match_report().lines[furthest].credited) == [20, 20]
 }
 
 test "children are rested in one match to keep the team full in the next" {

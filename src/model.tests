@@ -493,7 +493,7 @@ fn expect_behind_are_favored(seed: u32) {
 
   next = Fixture { ..random_fixture(edit rng, team, 4), arrivals: [], injuries: [], absences: [] }
   drafted = plan.for_match(team, next)
-  expect_favored_among(drafted.outcome().lines, drafted)
+  expect_favored_among(drafted.match_report().lines, drafted)
 }
 
 fn expect_favored_among(alike: [Line], drafted: plan.Plan) {
@@ -560,6 +560,6 @@ test "that holds of twins who are late, injured or absent together" (seed: u32) 
 
   copy_time_away(edit next, sibling, "twin")
   drafted = plan.for_match(team, next)
-  twins = drafted.outcome().lines.filter(line => line.child == sibling or line.child == "twin")
+  twins = drafted.match_report().lines.filter(line => line.child == sibling or line.child == "twin")
   expect_favored_among(twins, drafted)
 }

@@ -34,10 +34,10 @@ fn needs_of(policy: Policy, entrants: [Entrant], spells: [Spell]) -> Needs? {
     and policy.goal_limit is none
   if not is_ordinary { return none }
 
-  var periods = List<quota.Period>()
+  var periods = List<quota.TurnInGoal>()
   if policy.keeper_per_period {
     for in_match, format in formats {
-      periods += format.map(length => quota.Period { in_match, spells: length })
+      periods += format.map(length => quota.TurnInGoal { in_match, spells: length })
     }
   }
 

@@ -61,7 +61,7 @@ fn expect_every_share(team: Season, fixtures: [Fixture]) {
   policy = team.policy
   for drafted in day.for_matches(team, fixtures[0], fixtures[1..]).plans {
     share = drafted.frames.size * policy.guarantee_percent
-    expect drafted.outcome().lines.all(line => line.tally.played * 100 >= share)
+    expect drafted.match_report().lines.all(line => line.tally.played * 100 >= share)
     expect drafted.frames.all(frame => frame.lineup.players.size == policy.team_size)
     expect drafted.changes().all(change => change.is_at_break)
     if not policy.keeper_per_period { continue }

@@ -261,7 +261,7 @@ fn allowances_on(date: time.Date, season: Season, before: Report) -> Allowances 
 }
 
 // Each child's minutes in the planned match.
-pub fn Plan.outcome(self) -> MatchReport {
+pub fn Plan.match_report(self) -> MatchReport {
   @after.matches.last() else panic("the planned match was added")
 }
 

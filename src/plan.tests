@@ -8,7 +8,7 @@ fn plan_after(matches: [Text], next: Str, policy: Str = "") -> Plan {
   for_match(team, team.next else panic("it was given"))
 }
 
-fn Plan.played(self) -> List<Int> { @outcome().lines.map(line => Int(line.tally.played)) }
+fn Plan.played(self) -> List<Int> { @match_report().lines.map(line => Int(line.tally.played)) }
 
 fn Plan.behind(self) -> List<Minutes> { @after.standings.values().map(standing => standing.behind) }
 
@@ -59,7 +59,7 @@ test "a child who will reach their daily limit still takes a turn in goal before
   next = match_on(6, "10:00", `, "absences": [{"child": "Cy"}, {"child": "Di"}]`)
   var team = four_children([], `, "goal_limit": 20`, ", \"next\": {next}")
   team.children[0].daily_limit = each(25, 30)
-  lines = for_match(team, team.next else panic("it was given")).outcome().lines
+  lines = for_match(team, team.next else panic("it was given")).match_report().lines
   expect lines.map(line => line.tally.in_goal) == [20, 20, 0, 0]
 }
 
@@ -70,7 +70,7 @@ test "a child who leaves early takes a turn in goal first, if that keeps to the 
   )
   var team = four_children([], `, "goal_limit": 15`)
   team.policy.team_size = 4
-  expect for_match(team, next).outcome().lines.all(line => line.over_goal_limit == 0)
+  expect for_match(team, next).match_report().lines.all(line => line.over_goal_limit == 0)
 }
 
 // Starting Ana would need no change between breaks, but would waste Ben's five minutes.
@@ -213,7 +213,7 @@ test "a team that follows its plans all season is never short, and shares time a
     next.absences = [TimeAway { child: "child {(day + 4) % 11}" }]
     plan = for_match(team, next)
     expect plan.changes().all(change => change.is_at_break)
-    expect plan.outcome().lines.all(line => line.shortfall == 0 and line.over_goal_limit == 0)
+    expect plan.match_report().lines.all(line => line.shortfall == 0 and line.over_goal_limit == 0)
     team.matches.push(PlayedMatch.new(next, plan.sheet()))
   }
 

@@ -33,7 +33,7 @@ fn lineups_and_minutes(drafted: Plan, team_size: Int) -> Text {
     ])
   }
 
-  "Plan\n{unicode.format_table(rows, [])}\n{match_table(drafted.outcome())}"
+  "Plan\n{unicode.format_table(rows, [])}\n{match_table(drafted.match_report())}"
 }
 
 fn names(children: [Text]) -> Text {
@@ -83,10 +83,10 @@ fn limits_broken(line: Line) -> Text {
 
 fn day_table(planned: Day, team: Season) -> Text {
   date = planned.next().fixture.date
-  kickoffs = planned.matches.map(outcome => "{outcome.kickoff}")
+  kickoffs = planned.matches.map(each_match => "{each_match.kickoff}")
   var rows: List<List<Text>> = [["Child"] + kickoffs + ["Total", "Left"]]
   for child in team.squad(date) {
-    played = planned.matches.map(outcome => "{outcome.played_by(child.name)}")
+    played = planned.matches.map(each_match => "{each_match.played_by(child.name)}")
     total = planned.after().played_on(date, child.name)
     left = child.limit_under(team.policy, date).map(limit => "{max(limit - total, 0)}") else "-"
     rows.push([child.name] + played + ["{total}", left])

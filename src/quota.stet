@@ -6,13 +6,14 @@ import random
 pub data Needs {
   team_size: Int,
   matches: Size,
-  spells: Int,            // In each match.
-  share: Int,             // The least that each child has to play in each match.
-  limits: List<Int>,      // The most that each child may play that day.
-  periods: List<Period>,  // Those that need one keeper throughout.
+  spells: Int,                // In each match.
+  share: Int,                 // The least that each child has to play in each match.
+  limits: List<Int>,          // The most that each child may play that day.
+  periods: List<TurnInGoal>,  // Those that need one keeper throughout.
 }
 
-pub data Period { in_match: Int, spells: Int }
+// A period that one child has to keep from start to end.
+pub data TurnInGoal { in_match: Int, spells: Int }
 
 // Spells, by child and then by match.
 pub type Quotas = List<List<Int>>

@@ -10,11 +10,11 @@ fn known_needs(edit rng: random.Rng) -> Needs? {
   most = team_size * spells / children
   share = if rng.chance(0.5) { max(most - rng.below(3), 0) } else { rng.between(0, most) }
   matches = rng.between(1, 5)
-  var limits = List.filled(children, 0), periods = List<Period>()
+  var limits = List.filled(children, 0), periods = List<TurnInGoal>()
   for in_match in 0..matches {
     played = try known_match(edit rng, children, team_size, spells, share, lengths)
     for child, edit limit in limits { limit += played[child] }
-    periods += lengths.map(length => Period { in_match, spells: length })
+    periods += lengths.map(length => TurnInGoal { in_match, spells: length })
   }
 
   Needs { team_size, matches, spells, share, limits, periods }
@@ -60,6 +60,6 @@ test "there is none if a limit is below the shares, or the places are too many o
 test "there is none if the limits only fill the day when keepers change within a period" {
   needs = two_matches(each([10, 10, 10, 10], [15, 13, 6, 6]))
   expect_met(needs)
-  periods = [0, 1].map(in_match => Period { in_match, spells: 10 })
+  periods = [0, 1].map(in_match => TurnInGoal { in_match, spells: 10 })
   expect allot(Needs { ..needs, periods }) is none
 }

@@ -142,7 +142,7 @@ test "matches are refused just when two share a minute, and the next must follow
     fixture = crowded_fixture(edit rng)
     minutes = minutes_taken(fixture)
     if minutes.all(minute => taken.all(earlier => earlier < minute)) {
-      expect plan.for_match(team, fixture).outcome().minutes == minutes.size
+      expect plan.for_match(team, fixture).match_report().minutes == minutes.size
     } else {
       expect plan.for_match(team, fixture) fails BadMatch { problem: :before_last_match_ended, .. }
     }
