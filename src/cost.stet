@@ -1,5 +1,5 @@
 // Says how bad a rota is for one child. A rota's cost is the sum over its children.
-import ./clock { Length, minutes_in_day }
+import ./clock { Length }
 import ./guarantee { Policy }
 import ./report { Standing }
 import ./tally { Tally }
@@ -53,7 +53,7 @@ pub fn of(policy: Policy, entrant: Entrant, duty_in: fn(Int) -> Duty) -> Cost {
     cost.over_goal_limit += square(policy.over_goal_limit(minutes.in_goal))
 
     // This isn't cut to what is left of the limit, or using that up early would pass for fairness.
-    share = policy.owed(minutes, minutes_in_day)
+    share = policy.share(minutes)
     if played == 0 and share > 0 { cost.left_out += 1 }
     cost.shortfall += max(share - policy.credited(minutes), 0).units
 
@@ -74,6 +74,8 @@ fn uneven_share(standing: Standing) -> i128 {
 }
 
 fn square(n: Int) -> i128 { i128(n) * n }
+
+pub fn Cost.plus(self, other: Cost) -> Cost { @replacing(Cost {}, other) }
 
 // Returns this sum with one of its terms changed.
 pub fn Cost.replacing(self, before: Cost, after: Cost) -> Cost {

@@ -132,8 +132,7 @@ fn Cover.play(self, hold: fn([Role], Size)) -> Outcome {
   }
 
   for child, entrant in @entrants {
-    outcome.cost =
-      outcome.cost.replacing(Cost {}, cost.of(@policy, entrant, at => field.duties[at][child]))
+    outcome.cost = outcome.cost.plus(cost.of(@policy, entrant, at => field.duties[at][child]))
   }
 
   outcome

@@ -183,7 +183,7 @@ fn outcome_of(season: Season, matches: [Upcoming], plans: [Plan]) -> Outcome {
       Duty { minutes: minutes.played, in_goal: minutes.in_goal }
     })
 
-    outcome.cost = outcome.cost.replacing(Cost {}, own)
+    outcome.cost = outcome.cost.plus(own)
   }
 
   outcome

@@ -1,6 +1,6 @@
 // The league's policy, and what it owes a child for a match.
 import json { Json }
-import ./clock { Length }
+import ./clock { Length, minutes_in_day }
 import ./tally { Tally }
 
 // A percentage of whole minutes is exact in hundredths, so nothing is ever rounded.
@@ -17,6 +17,9 @@ pub data Policy is Json {
   daily_limit: Length? = none,  // The most that a child may play in one day, in any position.
   keeper_per_period: Bool = false,  // Whether a plan leaves changes of keeper to the intervals.
 }
+
+// What the child would be owed if they had no daily limit.
+pub fn Policy.share(self, tally: Tally) -> Minutes { @owed(tally, minutes_in_day) }
 
 // `allowance` is what was left of the child's daily limit at the kickoff. The league can't promise
 // minutes that it also forbids.

@@ -1,6 +1,5 @@
 // Builds a rota in which everyone has their share, on an ordinary day that allows it. The search
 // can miss such a rota, since it may take exchanges in several matches at once to get any nearer.
-import ./clock { minutes_in_day }
 import ./cost { Entrant }
 import ./guarantee { Policy }
 import ./quota { Allotment, Needs }
@@ -46,7 +45,7 @@ fn needs_of(policy: Policy, entrants: [Entrant], spells: [Spell]) -> Needs? {
     team_size: policy.team_size,
     matches: formats.size,
     spells: formats[0].sum(),
-    share: policy.owed(unplayed, minutes_in_day).units.ceil_div(minutes * 100),
+    share: policy.share(unplayed).units.ceil_div(minutes * 100),
     limits: entrants.map(entrant => Int(entrant.allowance / minutes)),
     periods,
   }

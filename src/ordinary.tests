@@ -2,7 +2,7 @@
 // plan that does, and most daily limits are just the minutes of that plan.
 import random
 import time
-import ./clock { Length, Time }
+import ./clock { Length, Time, minutes_in_day }
 import ./day
 import ./fixture { Fixture, Period }
 import ./guarantee { Policy }

@@ -47,7 +47,7 @@ pub fn choose(policy: Policy, entrants: [Entrant], spells: [Spell]) -> List<List
 fn Rota.all_on_bench(policy: Policy, entrants: [Entrant], spells: [Spell]) -> Rota {
   costs = entrants.map(entrant => cost.of(policy, entrant, _ => Duty {}))
   var total = Cost {}
-  for each_cost in costs { total = total.replacing(Cost {}, each_cost) }
+  for each_cost in costs { total = total.plus(each_cost) }
   Rota {
     policy,
     entrants,
