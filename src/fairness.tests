@@ -6,8 +6,9 @@ import ./clock { Length, Time }
 import ./day
 import ./fixture { Arrival, Fixture, Period, TimeAway }
 import ./guarantee { Policy }
+import ./hand_sheets { sheet_by_hand }
 import ./helpers { two_halves }
-import ./model { daily_limits, is_there, minutes_of_play, period_of, sheet_by_hand }
+import ./model { daily_limits, is_there, minutes_of_play, period_of }
 import ./plan { Plan }
 import ./report { Standing }
 import ./samples { random_fixture }

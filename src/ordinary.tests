@@ -6,7 +6,8 @@ import ./clock { Length, Time, minutes_in_day }
 import ./day
 import ./fixture { Fixture, Period }
 import ./guarantee { Policy }
-import ./model { period_of, sheet_by_hand }
+import ./hand_sheets { sheet_by_hand }
+import ./model { period_of }
 import ./report { Standing }
 import ./samples { known_match, random_fixture, random_periods }
 import ./season { Child, PlayedMatch, Season }
