@@ -47,11 +47,13 @@ test "of two children who are alike, the one still behind never gets the lesser 
   expect_behind_are_favored(seed)
 }
 
-test "that holds when the daily limit forces a change of keeper between breaks" {
+test "a child who is behind is favored when a daily limit forces a new keeper between breaks" {
   expect_behind_are_favored(949103713)
 }
 
-test "that holds when the rota's keepers have to be changed" { expect_behind_are_favored(1503) }
+test "a child who is behind is favored when the rota's keepers have to be changed" {
+  expect_behind_are_favored(1503)
+}
 
 // Gives the second child the first one's arrival, injuries and absences.
 fn copy_time_away(edit fixture: Fixture, from: Str, to: Str) {
@@ -68,7 +70,7 @@ fn with_copies(times: [TimeAway], from: Str, to: Str) -> List<TimeAway> {
   times.filter(away => away.child != to) + copies
 }
 
-test "that holds of twins who are late, injured or absent together" (seed: u32) {
+test "of twins who are away together, the one still behind never gets less" (seed: u32) {
   set_time_limit(120s)
   var rng = random.new(seed), team = random_team(edit rng)
   team.policy.keeper_per_period = each(false, true)

@@ -348,12 +348,12 @@ test "a plan meets the aims as well as any can, for 1,000 small matches" {
   for seed in 0..1000 { expect_best_plan(small_match(u32(seed))) }
 }
 
-test "that holds for 500 in which daily limits run out" {
+test "a plan meets the aims as well as any can, for 500 matches in which daily limits run out" {
   set_time_limit(120s)
   for seed in 0..500 { expect_best_plan(tight_match(u32(seed))) }
 }
 
-test "that holds when a child's daily limit runs out at a break, and leaves the team short" {
+test "a plan is the best when a child's daily limit runs out at a break, and leaves the team short" {
   expect_best_plan(small_match(each(785, 2211, 5137, 8769, 8837, 9090)))
 }
 
@@ -362,12 +362,12 @@ test "a day's plan meets the aims as well as any can, for 300 small days" {
   for seed in 0..300 { expect_best_plan(small_day(u32(seed))) }
 }
 
-test "that holds for days whose best plan takes many restarts to find" {
+test "a day's best plan is found when that takes many restarts" {
   set_time_limit(120s)
   expect_best_plan(small_day(each(686, 699, 3043)))
 }
 
-test "that holds for days whose best plan needs more than one queue between two breaks" {
+test "a day's best plan is found when it needs more than one queue between two breaks" {
   set_time_limit(120s)
   expect_best_plan(small_day(each(568, 842, 1034, 1732, 1841)))
 }
@@ -383,11 +383,11 @@ test "with one keeper a period, a plan is the best of such plans, for 1,500 smal
   }
 }
 
-test "that holds for a match whose best plan needs more than one queue between two breaks" {
+test "with one keeper a period, the best plan is found when it needs several queues in a spell" {
   expect_best_plan(small_match(9741).with_keeper_per_period(9741))
 }
 
-test "that holds for 300 small days" {
+test "with one keeper a period, a day's plan is the best of such plans, for 300 small days" {
   set_time_limit(960s)
   for seed in 0..u32(300) {
     expect_best_plan(small_day(seed).with_keeper_per_period(seed))

@@ -166,7 +166,7 @@ test "a played match with a time on the 12-hour clock is refused" with scenarios
   expect_result(command, afternoon(slip), refusal("13:00", "{named} {too_early}"))
 }
 
-test "plan names the earliest such time in the next match" with scenarios {
+test "plan names the next match's earliest time on the 12-hour clock" with scenarios {
   slips = `, "arrivals": [{"child": "Cy", "at": "3:15"}],`
     + `"stoppages": [{"from": "3:05", "until": "3:08"}]`
   expect_result("plan", afternoon("", slips), refusal("15:00", "03:05 {too_early}"))

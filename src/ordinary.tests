@@ -85,7 +85,7 @@ test "everyone has their share on 30 ordinary days that allow it, with either ru
 }
 
 // This leaves out the search, so it can try far more days.
-test "the rota that is built for such a day is full, and keeps to the shares and limits" (
+test "the rota that is built for an ordinary day is full, and keeps to the shares and limits" (
   seed: u32,
 ) {
   var rng = random.new(seed), spells = List<Spell>()

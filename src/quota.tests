@@ -50,14 +50,14 @@ fn two_matches(take limits: List<Int>) -> Needs {
   Needs { team_size: 2, matches: 2, spells: 10, share: 3, limits, periods: [] }
 }
 
-test "there is none if a limit is below the shares, or the places are too many or too few" {
+test "there is no allotment if a limit is below the shares, or there are too many or few places" {
   expect allot(two_matches([20, 20, 5])) is none
   expect allot(two_matches([99, 10, 9])) is none
   expect allot(two_matches(List.filled(7, 20))) is none
 }
 
 // In the second, two children could each keep a match, but then the other's would be a place short.
-test "there is none if the limits only fill the day when keepers change within a period" {
+test "there is no allotment if the limits only fill the day with handovers of the goal" {
   needs = two_matches(each([10, 10, 10, 10], [15, 13, 6, 6]))
   expect_met(needs)
   periods = [0, 1].map(in_match => TurnInGoal { in_match, spells: 10 })

@@ -31,7 +31,7 @@ test "a later match that starts before the next has ended is refused" {
   expect verdict(match_on(6, "10:00"), [match_on(6, kickoff)]) == overlap_at(kickoff)
 }
 
-test "so is one that starts before another later match has ended" {
+test "a later match that starts before another later one has ended is refused" {
   later = [match_on(6, "12:39"), match_on(6, "12:10", called_off), match_on(6, "12:00")]
   expect verdict(match_on(6, "10:00"), later) == overlap_at("12:39")
 }
