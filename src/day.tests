@@ -1,12 +1,7 @@
-import json
 import ./guarantee { Policy }
-import ./helpers { at, fixture_from, four_children, match_on }
+import ./helpers { at, fixture_from, fixture_on, four_children }
 import ./season { Child }
 import ./sheet { Substitution, TeamSheet }
-
-fn fixture_on(day: Int, start: Str, more: Str = "") -> Fixture {
-  json.decode_strict<Fixture>(match_on(day, start, more))
-}
 
 fn minutes_played(drafted: Plan) -> List<Int> {
   drafted.match_report().lines.map(line => Int(line.tally.played))
@@ -87,8 +82,8 @@ test "the child who is furthest behind doesn't have their limit used up in goal"
 }
 
 test "children are rested in one match to keep the team full in the next" {
-  team = four_children([], `, "daily_limit": 40`)
-  later = fixture_on(6, "11:00", `, "absences": [{"child": "Cy"}, {"child": "Di"}]`)
+  team = four_children([], `"daily_limit": 40`)
+  later = fixture_on(6, "11:00", `"absences": [{"child": "Cy"}, {"child": "Di"}]`)
   expect for_matches(team, fixture_on(6, "10:00"), [later]).plans.map(minutes_played)
     == [[0, 0, 40, 40], [40, 40, 0, 0]]
 }
@@ -103,7 +98,7 @@ test "a child isn't rested unless another takes the place" {
 
 // The first match could be full, but then all four would miss the second.
 test "when the limits can't fill the day, a place that's empty early counts as one that's empty late" {
-  team = four_children([], `, "daily_limit": 20`)
+  team = four_children([], `"daily_limit": 20`)
   planned = for_matches(team, fixture_on(6, "10:00"), [fixture_on(6, "11:00")])
   expect planned.plans.map(drafted => minutes_played(drafted).sorted())
     == [[10, 20, 20, 20], [0, 0, 0, 10]]

@@ -1,5 +1,5 @@
 import ./clock { Time }
-import ./helpers { at, two_halves }
+import ./helpers { two_halves }
 import ./timeline
 
 const pairs = Policy { team_size: 2, guarantee_percent: 50 }

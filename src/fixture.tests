@@ -80,7 +80,7 @@ test "a match is refused just when a time is too early, and the earliest is name
 
 test "a plan's own entry is accepted, whatever its times and the day's other matches" (seed: u32) {
   set_time_limit(120s)
-  var rng = random.new(seed), team = four_children([], `, "daily_limit": 15`)
+  var rng = random.new(seed), team = four_children([], `"daily_limit": 15`)
   for _ in 0..10 {
     (drawn, _) = fixture_with_times(edit rng, 450 + rng.below(20) * 5)
     drafted = plan.for_match(team, drawn) catch BadMatch {

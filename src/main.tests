@@ -1,7 +1,7 @@
 // These tests run the real main on a simulated machine.
 import time
 import server/scenarios { CommandResult, run_command }
-import ./helpers { four_children, match_on, played_by }
+import ./helpers { after_comma, fixture_on, four_children, played_by }
 import ./plan
 import ./season { PlayedMatch }
 
@@ -82,8 +82,8 @@ test "a plan in JSON can be added to the season as a played match" with scenario
 }
 
 test "a plan marks a change between breaks, and a team that is short" {
-  away = `, "absences": [{"child": "Ana"}, {"child": "Ben"}, {"child": "Cy", "from": "10:05"}]`
-  team = four_children([], more: ", \"next\": {match_on(6, "10:00", away)}")
+  away = `"absences": [{"child": "Ana"}, {"child": "Ben"}, {"child": "Cy", "from": "10:05"}]`
+  team = Season { ..four_children([]), next: fixture_on(6, "10:00", away) }
   expect plan_next(team, PlanOptions { json: false })
     .contains("10:05  Di    -         Cy   -   between breaks, 1 player short\n")
 }
@@ -97,7 +97,7 @@ test "planning needs a next match" with scenarios {
 }
 
 test "a broken limit is named beside the child" {
-  team = four_children([played_by("Ana", "Ben", 6)], `, "daily_limit": 39, "goal_limit": 25`)
+  team = four_children([played_by("Ana", "Ben", 6)], `"daily_limit": 39, "goal_limit": 25`)
   expect print.season_report(report.check(team))
     .contains("-  1 minute over the daily limit, 15 minutes too long in goal\n")
 }
@@ -122,7 +122,7 @@ test "a mistake in the season exits with 1, and says where it is" with scenarios
 }
 
 // Ana starts in goal and Ben on the field at 13:00, and the next match is at 15:00. `played` and
-// `next` are any other fields of those matches, each after a comma.
+// `next` are any other fields of those matches.
 fn afternoon(played: Str, next: Str = "") -> Text {
   """
     \{
@@ -132,9 +132,12 @@ fn afternoon(played: Str, next: Str = "") -> Text {
       },
       "children": [\{"name": "Ana"}, \{"name": "Ben"}, \{"name": "Cy"}],
       "matches": [
-        \{{halves_at("13:00", "13:25")}, "starters": ["Ana", "Ben"], "keeper": "Ana"{played}}
+        \{
+          {halves_at("13:00", "13:25")},
+          "starters": ["Ana", "Ben"], "keeper": "Ana"{after_comma(played)}
+        }
       ],
-      "next": \{{halves_at("15:00", "15:25")}{next}}
+      "next": \{{halves_at("15:00", "15:25")}{after_comma(next)}}
     }
     """
 }
@@ -159,23 +162,23 @@ const too_early = "is more than 8 hours before the kickoff, and times are on the
 test "a played match with a time on the 12-hour clock is refused" with scenarios {
   command = each("check", "plan", "plan --json")
   (slip, named) = each(
-    (`, "ended_at": "1:40"`, "01:40"),
-    (`, "injuries": [{"child": "Ben", "from": "04:59"}]`, "04:59"),
-    (`, "absences": [{"child": "Cy", "until": "1:25"}]`, "01:25"),
+    (`"ended_at": "1:40"`, "01:40"),
+    (`"injuries": [{"child": "Ben", "from": "04:59"}]`, "04:59"),
+    (`"absences": [{"child": "Cy", "until": "1:25"}]`, "01:25"),
   )
   expect_result(command, afternoon(slip), refusal("13:00", "{named} {too_early}"))
 }
 
 test "plan names the next match's earliest time on the 12-hour clock" with scenarios {
-  slips = `, "arrivals": [{"child": "Cy", "at": "3:15"}],`
+  slips = `"arrivals": [{"child": "Cy", "at": "3:15"}],`
     + `"stoppages": [{"from": "3:05", "until": "3:08"}]`
   expect_result("plan", afternoon("", slips), refusal("15:00", "03:05 {too_early}"))
 }
 
 test "check accepts just 8 hours before, time away from 00:00, and a slip in next" with scenarios {
-  played = `, "injuries": [{"child": "Ben", "from": "05:00", "until": "13:10"}],`
+  played = `"injuries": [{"child": "Ben", "from": "05:00", "until": "13:10"}],`
     + `"absences": [{"child": "Cy", "from": "00:00", "until": "13:25"}]`
-  next = `, "arrivals": [{"child": "Cy", "at": "3:15"}]`
+  next = `"arrivals": [{"child": "Cy", "at": "3:15"}]`
   expected = """
     2027-03-06 13:00, 40 minutes of play
     Child  Available  Played  In goal  Credited  Owed  Short
@@ -196,15 +199,15 @@ test "check accepts just 8 hours before, time away from 00:00, and a slip in nex
 test "a keeper who is away while another child plays is refused" with scenarios {
   command = each("check", "plan")
   (slip, problem) = each(
-    (`, "injuries": [{"child": "Ana", "from": "13:05"}]`, "Ana is in goal at 13:05"),
-    (`, "absences": [{"child": "Ana"}]`, "Ana is in goal at 13:00"),
+    (`"injuries": [{"child": "Ana", "from": "13:05"}]`, "Ana is in goal at 13:05"),
+    (`"absences": [{"child": "Ana"}]`, "Ana is in goal at 13:00"),
     (
-      `, "injuries": [{"child": "Ana", "from": "13:21"}],`
+      `"injuries": [{"child": "Ana", "from": "13:21"}],`
         + `"substitutions": [{"at": "13:26", "off": ["Ana"], "on": ["Cy"], "keeper": "Ben"}]`,
       "Ana is in goal at 13:25",
     ),
     (
-      `, "arrivals": [{"child": "Cy", "at": "13:15"}],`
+      `"arrivals": [{"child": "Cy", "at": "13:15"}],`
         + `"substitutions": [{"at": "13:10", "off": ["Ana"], "on": ["Cy"], "keeper": "Cy"}]`,
       "Cy is in goal at 13:10",
     ),
@@ -213,7 +216,7 @@ test "a keeper who is away while another child plays is refused" with scenarios 
 }
 
 test "an injured keeper's successor may be named as play resumes" with scenarios {
-  played = `, "injuries": [{"child": "Ana", "from": "13:05"}],`
+  played = `"injuries": [{"child": "Ana", "from": "13:05"}],`
     + `"stoppages": [{"from": "13:05", "until": "13:08"}],`
     + `"substitutions": [{"at": "13:08", "off": ["Ana"], "on": ["Cy"], "keeper": "Ben"}]`
   expected = """
@@ -351,18 +354,15 @@ test "with no later matches, day is plan with the day's table" with scenarios {
 
 // Ana and Ben are already over the limit, and Di has left.
 test "the day's table has just that day's team and matches, with called-off ones in their place" {
-  called_off = `, "ended_at": "08:00"`
+  called_off = `"ended_at": "08:00"`
   played = [
     played_by("Ana", "Ben", 6, "13:00", called_off),
     played_by("Ana", "Ben", 6, "09:00"),
     played_by("Cy", "Di", 5),
   ]
-  later = match_on(6, "10:00", called_off)
-  var team = four_children(
-    played,
-    `, "daily_limit": 30`,
-    ", \"next\": {match_on(6, "11:00")}, \"later\": [{later}]",
-  )
+  var team = four_children(played, `"daily_limit": 30`)
+  team.next = fixture_on(6, "11:00")
+  team.later = [fixture_on(6, "10:00", called_off)]
   team.children[3].left = time.Date { year: 2027, month: 3, day: 5 }
   expect plan_day(team, DayOptions { json: false }).contains("""
     Day, if the plan is followed
@@ -375,12 +375,12 @@ test "the day's table has just that day's team and matches, with called-off ones
 }
 
 test "a called-off next match keeps its place in the day, and plan still shows it alone" {
-  next = ", \"next\": {match_on(6, "11:00", `, "ended_at": "11:00"`)}"
-  team = four_children([], more: "{next}, \"later\": [{match_on(6, "10:00")}]")
+  alone = Season { ..four_children([]), next: fixture_on(6, "11:00", `"ended_at": "11:00"`) }
+  team = Season { ..alone, later: [fixture_on(6, "10:00")] }
   entries = json.decode_strict<List<PlayedMatch>>(plan_day(team, DayOptions { json: true }))
   expect entries.map(entry => "{entry.fixture.value.kickoff()}") == ["10:00", "11:00"]
   expect plan_next(team, PlanOptions { json: false })
-    == plan_next(four_children([], more: next), PlanOptions { json: false })
+    == plan_next(alone, PlanOptions { json: false })
 }
 
 // A case is a season in NAME.json. What a command should print for it is beside it, such as

@@ -1,11 +1,10 @@
 import ./fixture { Arrival, TimeAway }
 import ./guarantee { Minutes, Policy }
-import ./helpers { at, fixture_from, four_children, match_on, played_by, two_halves }
+import ./helpers { at, fixture_from, fixture_on, four_children, played_by, two_halves }
 import ./season { Child, PlayedMatch }
 
-fn plan_after(matches: [Text], next: Str, policy: Str = "") -> Plan {
-  team = four_children(matches, policy, ", \"next\": {next}")
-  for_match(team, team.next else panic("it was given"))
+fn plan_after(matches: [Text], next: Fixture, policy: Str = "") -> Plan {
+  for_match(four_children(matches, policy), next)
 }
 
 fn Plan.played(self) -> List<Int> { @match_report().lines.map(line => Int(line.tally.played)) }
@@ -13,53 +12,53 @@ fn Plan.played(self) -> List<Int> { @match_report().lines.map(line => Int(line.t
 fn Plan.behind(self) -> List<Minutes> { @after.standings.values().map(standing => standing.behind) }
 
 test "a first match is shared equally, with changes only at its breaks" {
-  plan = plan_after([], match_on(6, "10:00"))
+  plan = plan_after([], fixture_on(6, "10:00"))
   expect plan.played() == [20, 20, 20, 20]
   expect plan.changes().all(change => change.is_at_break)
 }
 
 test "an absent child's minutes make up the largest shortfall" {
-  late = `, "arrivals": [{"child": "Cy", "at": "10:30"}]`
+  late = `"arrivals": [{"child": "Cy", "at": "10:30"}]`
   first = played_by("Ana", "Ben", 6, more: late)
-  plan = plan_after([first], match_on(13, "10:00", `, "absences": [{"child": "Ana"}]`))
+  plan = plan_after([first], fixture_on(13, "10:00", `"absences": [{"child": "Ana"}]`))
   expect plan.played() == [0, 20, 20, 40]
   expect plan.behind() == [0, 0, 5, 0]
 }
 
 test "a late child gets their share of what is left" {
-  plan = plan_after([], match_on(6, "10:00", `, "arrivals": [{"child": "Di", "at": "10:25"}]`))
+  plan = plan_after([], fixture_on(6, "10:00", `"arrivals": [{"child": "Di", "at": "10:25"}]`))
   expect plan.played()[3] == 10
   expect plan.behind() == [0, 0, 0, 0]
 }
 
 test "a shortened match is shared equally too" {
-  expect plan_after([], match_on(6, "10:00", `, "ended_at": "10:20"`)).played() == [10, 10, 10, 10]
+  expect plan_after([], fixture_on(6, "10:00", `"ended_at": "10:20"`)).played() == [10, 10, 10, 10]
 }
 
 test "earlier matches of a tournament use up the daily limit" {
   first = played_by("Ana", "Ben", 6)
-  expect plan_after([first], match_on(6, "12:00"), `, "daily_limit": 40`).played() == [0, 0, 40, 40]
-  expect plan_after([first], match_on(7, "12:00"), `, "daily_limit": 40`).played()
+  expect plan_after([first], fixture_on(6, "12:00"), `"daily_limit": 40`).played() == [0, 0, 40, 40]
+  expect plan_after([first], fixture_on(7, "12:00"), `"daily_limit": 40`).played()
     == [20, 20, 20, 20]
 }
 
 test "a child's own limit applies when it is the lower" {
-  var team = four_children([], `, "daily_limit": 60`, ", \"next\": {match_on(6, "10:00")}")
+  var team = four_children([], `"daily_limit": 60`)
   team.children[0].daily_limit = 15
-  expect for_match(team, team.next else panic("it was given")).played()[0] == 10
+  expect for_match(team, fixture_on(6, "10:00")).played()[0] == 10
 }
 
 test "a player who has to come off between breaks is replaced" {
-  plan = plan_after([], match_on(6, "10:00", `, "ended_at": "10:10"`), `, "daily_limit": 6`)
+  plan = plan_after([], fixture_on(6, "10:00", `"ended_at": "10:10"`), `"daily_limit": 6`)
   expect plan.played().sorted() == [4, 4, 6, 6]
   expect plan.changes().map(change => change.is_at_break) == [true, false]
 }
 
 test "a child who will reach their daily limit still takes a turn in goal before then" {
-  next = match_on(6, "10:00", `, "absences": [{"child": "Cy"}, {"child": "Di"}]`)
-  var team = four_children([], `, "goal_limit": 20`, ", \"next\": {next}")
+  next = fixture_on(6, "10:00", `"absences": [{"child": "Cy"}, {"child": "Di"}]`)
+  var team = four_children([], `"goal_limit": 20`)
   team.children[0].daily_limit = each(25, 30)
-  lines = for_match(team, team.next else panic("it was given")).match_report().lines
+  lines = for_match(team, next).match_report().lines
   expect lines.map(line => line.tally.in_goal) == [20, 20, 0, 0]
 }
 
@@ -68,35 +67,35 @@ test "a child who leaves early takes a turn in goal first, if that keeps to the 
     `"periods": [{"start": "10:00", "minutes": 40, "breaks": [25]}],`
       + `"absences": [{"child": "Ben", "from": "10:10"}]`
   )
-  var team = four_children([], `, "goal_limit": 15`)
+  var team = four_children([], `"goal_limit": 15`)
   team.policy.team_size = 4
   expect for_match(team, next).match_report().lines.all(line => line.over_goal_limit == 0)
 }
 
 // Starting Ana would need no change between breaks, but would waste Ben's five minutes.
 test "keeping the team full comes before changing only at breaks" {
-  away = `, "absences": [{"child": "Ben", "from": "10:05"}, {"child": "Di"}]`
-  var team = four_children([], more: ", \"next\": {match_on(6, "10:00", away)}")
+  away = `"absences": [{"child": "Ben", "from": "10:05"}, {"child": "Di"}]`
+  var team = four_children([])
   team.children[0].daily_limit = 10
-  expect for_match(team, team.next else panic("it was given")).played() == [10, 5, 40, 0]
+  expect for_match(team, fixture_on(6, "10:00", away)).played() == [10, 5, 40, 0]
 }
 
 // Di has to be on until she leaves, and then Ana and Ben have just enough to finish the match.
 test "a child who leaves early plays until then, if the team would otherwise end up short" {
-  next = match_on(6, "10:00", `, "absences": [{"child": "Di", "from": "10:25"}]`)
-  var team = four_children([], more: ", \"next\": {next}")
+  next = fixture_on(6, "10:00", `"absences": [{"child": "Di", "from": "10:25"}]`)
+  var team = four_children([])
   team.children[0].daily_limit = 5
   team.children[1].daily_limit = 10
-  expect for_match(team, team.next else panic("it was given")).played() == [5, 10, 40, 25]
+  expect for_match(team, next).played() == [5, 10, 40, 25]
 }
 
 test "the team is kept full when the daily limits leave just enough minutes" {
-  next = match_on(6, "10:00", `, "absences": [{"child": "Di"}]`)
-  var team = four_children([], more: ", \"next\": {next}")
+  next = fixture_on(6, "10:00", `"absences": [{"child": "Di"}]`)
+  var team = four_children([])
   team.children[0].daily_limit = 14
   team.children[1].daily_limit = 36
   team.children[2].daily_limit = 30
-  expect for_match(team, team.next else panic("it was given")).played() == [14, 36, 30, 0]
+  expect for_match(team, next).played() == [14, 36, 30, 0]
 }
 
 // Starting Cy would give her five minutes, but then Ben would have to keep goal for the other 35.
@@ -107,7 +106,7 @@ test "keeping to the goal limit comes before giving everyone some time" {
       + `"absences": [{"child": "Ana", "from": "10:20", "until": "10:40"},`
       + `{"child": "Cy", "from": "10:05"}, {"child": "Di"}]`
   )
-  var team = four_children([], `, "goal_limit": 30`)
+  var team = four_children([], `"goal_limit": 30`)
   team.policy.team_size = 1
   expect for_match(team, next).played() == [20, 30, 0, 0]
 }
@@ -118,27 +117,27 @@ fn Plan.keepers(self) -> Text {
   changes.map(change => "{change.substitution.at} {change.lineup.keeper else "-"}").join(", ")
 }
 
-const one_keeper = `, "goal_limit": 20, "keeper_per_period": true`
+const one_keeper = `"goal_limit": 20, "keeper_per_period": true`
 
 // If Ana or Ben started in goal, nobody would pass the goal limit.
 test "a keeper who can't finish the period isn't picked just to share the goal out" {
-  away = `, "absences": [{"child": "Ana", "from": "10:20"}, {"child": "Di"}]`
-  var team = four_children([], one_keeper, ", \"next\": {match_on(6, "10:00", away)}")
+  away = `"absences": [{"child": "Ana", "from": "10:20"}, {"child": "Di"}]`
+  var team = four_children([], one_keeper)
   team.children[1].daily_limit = each(20, 25)
-  expect for_match(team, team.next else panic("it was given")).keepers() == "10:00 Cy"
+  expect for_match(team, fixture_on(6, "10:00", away)).keepers() == "10:00 Cy"
 }
 
 test "a keeper who is injured is replaced at once, and doesn't take the goal back" {
-  away = `, "injuries": [{"child": "Ana", "from": "10:05", "until": "10:08"}],`
+  away = `"injuries": [{"child": "Ana", "from": "10:05", "until": "10:08"}],`
     + `"arrivals": [{"child": "Ben", "at": "10:02"}],`
     + `"absences": [{"child": "Cy"}, {"child": "Di"}]`
-  plan = plan_after([], match_on(6, "10:00", away), one_keeper)
+  plan = plan_after([], fixture_on(6, "10:00", away), one_keeper)
   expect plan.keepers() == "10:00 Ana, 10:05 Ben"
   expect plan.played() == [37, 38, 0, 0]
 }
 
 test "if a period is longer than the daily limit, a keeper stays until they reach it" {
-  plan = plan_after([], match_on(6, "10:00"), one_keeper + `, "daily_limit": 30`)
+  plan = plan_after([], fixture_on(6, "10:00"), one_keeper + `, "daily_limit": 30`)
   expect plan.keepers().split(',').map(turn => turn.trim().first_bytes(5)) == ["10:00", "10:30"]
   expect plan.played().sum() == 80 and plan.played().all(minutes => minutes <= 30)
 }
@@ -156,43 +155,39 @@ test "a full team comes before one keeper a period" {
 
 // Ana could finish the match if Ben had a turn while he is there.
 test "a keeper who could play on isn't rested to save their minutes" {
-  away = `, "arrivals": [{"child": "Ben", "at": "10:10"}],`
+  away = `"arrivals": [{"child": "Ben", "at": "10:10"}],`
     + `"absences": [{"child": "Ben", "from": "10:20"}, {"child": "Cy"}, {"child": "Di"}]`
-  var team = four_children(
-    [],
-    one_keeper + `, "daily_limit": 30`,
-    ", \"next\": {match_on(6, "10:00", away)}",
-  )
+  var team = four_children([], one_keeper + `, "daily_limit": 30`)
   team.policy.team_size = 1
-  expect for_match(team, team.next else panic("it was given")).played() == [30, 0, 0, 0]
+  expect for_match(team, fixture_on(6, "10:00", away)).played() == [30, 0, 0, 0]
 }
 
 test "a child who has left the team isn't picked" {
-  var team = four_children([], more: ", \"next\": {match_on(6, "10:00")}")
+  var team = four_children([])
   team.children[0].left = time.Date { year: 2027, month: 3, day: 5 }
-  expect not for_match(team, team.next else panic("it was given")).sheet().names().has("Ana")
+  expect not for_match(team, fixture_on(6, "10:00")).sheet().names().has("Ana")
 }
 
 test "a match that is called off has an empty plan" {
-  plan = plan_after([], match_on(6, "10:00", `, "ended_at": "10:00"`))
+  plan = plan_after([], fixture_on(6, "10:00", `"ended_at": "10:00"`))
   expect plan.sheet() == TeamSheet { starters: [] }
 }
 
 test "the next match has to come after those that were played, and name only the team" {
-  expect plan_after([played_by("Ana", "Ben", 13)], match_on(6, "10:00")) fails BadMatch {
+  expect plan_after([played_by("Ana", "Ben", 13)], fixture_on(6, "10:00")) fails BadMatch {
     problem: :before_last_match_ended,
     ..,
   }
 
-  expect plan_after([], match_on(6, "10:00", `, "injuries": [{"child": "Dee"}]`)) fails BadMatch {
+  expect plan_after([], fixture_on(6, "10:00", `"injuries": [{"child": "Dee"}]`)) fails BadMatch {
     problem: :not_on_team("Dee"),
     ..,
   }
 }
 
 test "the next match may be before one that was called off" {
-  called_off = played_by("Ana", "Ben", each(6, 13), "14:00", `, "ended_at": "09:00"`)
-  expect plan_after([called_off], match_on(6, "10:00")).played() == [20, 20, 20, 20]
+  called_off = played_by("Ana", "Ben", each(6, 13), "14:00", `"ended_at": "09:00"`)
+  expect plan_after([called_off], fixture_on(6, "10:00")).played() == [20, 20, 20, 20]
 }
 
 test "a team that follows its plans all season is never short, and shares time and goal evenly" {

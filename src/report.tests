@@ -1,6 +1,6 @@
 import random
 import ./fixture { Period }
-import ./helpers { at, four_children, played_by }
+import ./helpers { four_children, played_by }
 import ./model
 import ./plan
 import ./sheet { TeamSheet }
@@ -10,7 +10,7 @@ fn Report.behind(self) -> List<Minutes> { @standings.values().map(standing => st
 fn MatchReport.shortfalls(self) -> List<Minutes> { @lines.map(line => line.shortfall) }
 
 test "children who sat out are short, and a late one less so" {
-  late = `, "arrivals": [{"child": "Di", "at": "10:25"}]`
+  late = `"arrivals": [{"child": "Di", "at": "10:25"}]`
   report = check(four_children([played_by("Ana", "Ben", 6, more: late)]))
   expect report.matches[0].shortfalls() == [0, 0, 20, 7.5]
 }
@@ -25,13 +25,13 @@ test "a shortfall stays until it is made up, whatever order the matches are list
 
 test "a missed match changes nothing in a child's standing" {
   first = played_by("Ana", "Ben", 6)
-  missed = played_by("Ana", "Ben", 13, more: `, "absences": [{"child": "Di"}]`)
+  missed = played_by("Ana", "Ben", 13, more: `"absences": [{"child": "Di"}]`)
   expect check(four_children([first, missed])).standings.get("Di")
     == check(four_children([first])).standings.get("Di")
 }
 
 test "a shortened match owes less" {
-  report = check(four_children([played_by("Ana", "Ben", 6, more: `, "ended_at": "10:12"`)]))
+  report = check(four_children([played_by("Ana", "Ben", 6, more: `"ended_at": "10:12"`)]))
   expect report.behind() == [0, 0, 6, 6]
 }
 
@@ -41,13 +41,13 @@ test "a daily limit covers all of one day's matches, and starts again the next d
     played_by("Ana", "Cy", 6, "12:00"),
     played_by("Ana", "Cy", 7),
   ]
-  report = check(four_children(matches, `, "daily_limit": 50`))
+  report = check(four_children(matches, `"daily_limit": 50`))
   expect report.matches.map(played => played.lines[0].over_daily_limit) == [0, 30, 0]
   expect report.matches[1].shortfalls() == [0, 10, 0, 20]
 }
 
 test "a limit changes nothing in the matches outside its dates" (limit: Length) {
-  plain = four_children([6, 13, 20].map(day => played_by("Ana", "Ben", day)), `, "daily_limit": 35`)
+  plain = four_children([6, 13, 20].map(day => played_by("Ana", "Ben", day)), `"daily_limit": 35`)
   has_ended = each(true, false)
   var limited = copy plain
   for edit child in limited.children {
@@ -63,7 +63,7 @@ test "a limit changes nothing in the matches outside its dates" (limit: Length) 
 }
 
 test "too long in goal is reported" {
-  report = check(four_children([played_by("Ana", "Ben", 6)], `, "goal_limit": 25`))
+  report = check(four_children([played_by("Ana", "Ben", 6)], `"goal_limit": 25`))
   expect report.matches[0].lines.map(line => line.over_goal_limit) == [15, 0, 0, 0]
 }
 
@@ -73,7 +73,7 @@ test "an injured child may stay on the sheet outfield, or in goal if nobody else
     (`{"child": "Ana", "from": "10:10"}, {"child": "Ben", "from": "10:05"}`, [10, 5, 0, 0]),
     (`{"child": "Ana", "from": "10:40"}`, [40, 40, 0, 0]),
   )
-  report = check(four_children([played_by("Ana", "Ben", 6, more: ", \"injuries\": [{injuries}]")]))
+  report = check(four_children([played_by("Ana", "Ben", 6, more: "\"injuries\": [{injuries}]")]))
   expect report.matches[0].lines.map(line => Int(line.tally.played)) == played
 }
 
@@ -88,10 +88,10 @@ test "a child is owed nothing from before they joined, and can't have played the
 
 test "a misspelled name is refused wherever it is" {
   more = each(
-    `, "arrivals": [{"child": "Dee", "at": "10:05"}]`,
-    `, "injuries": [{"child": "Dee"}]`,
-    `, "absences": [{"child": "Dee"}]`,
-    `, "substitutions": [{"at": "10:05", "off": ["Ben"], "on": ["Dee"]}]`,
+    `"arrivals": [{"child": "Dee", "at": "10:05"}]`,
+    `"injuries": [{"child": "Dee"}]`,
+    `"absences": [{"child": "Dee"}]`,
+    `"substitutions": [{"at": "10:05", "off": ["Ben"], "on": ["Dee"]}]`,
   )
   expect check(four_children([played_by("Ana", "Ben", 6, more: more)])) fails BadMatch {
     problem: :not_on_team("Dee"),
@@ -109,14 +109,14 @@ test "matches may follow each other, but not overlap" {
 }
 
 test "a match may take the kickoff of one that was called off, whichever is listed first" {
-  called_off = played_by("Ana", "Ben", 6, more: `, "ended_at": "10:00"`)
+  called_off = played_by("Ana", "Ben", 6, more: `"ended_at": "10:00"`)
   friendly = played_by("Cy", "Di", 6)
   expect check(four_children([friendly, called_off]))
     == check(four_children([called_off, friendly]))
 }
 
 test "a match may be played across the kickoff of one that was called off" {
-  called_off = played_by("Ana", "Ben", 6, "10:20", `, "ended_at": "09:00"`)
+  called_off = played_by("Ana", "Ben", 6, "10:20", `"ended_at": "09:00"`)
   report = check(four_children([called_off, played_by("Cy", "Di", 6)]))
   expect report.behind() == [20, 20, 0, 0]
 }

@@ -1,15 +1,17 @@
+import ./helpers { after_comma }
+
 fn season_with(children: Str, more: Str = "") -> Season {
   policy = `{"team_size": 2, "guarantee_percent": 50}`
-  read("\{\"policy\": {policy}, \"children\": [{children}]{more}}")
+  read("\{\"policy\": {policy}, \"children\": [{children}]{after_comma(more)}}")
 }
 
 test "a match's fixture and team sheet are written as one object" {
   played = `{"date": "2027-03-06", "periods": [{"start": "10:00", "minutes": 20}], "starters": []}`
-  season = season_with(`{"name": "Ana"}`, ", \"matches\": [{played}]")
+  season = season_with(`{"name": "Ana"}`, "\"matches\": [{played}]")
   expect season.matches[0].fixture.value.periods[0].minutes == 20
 
   misspelled = played.replace(`"starters"`, `"injurys": [], "starters"`)
-  expect season_with("", ", \"matches\": [{misspelled}]") fails json.Error { .. }
+  expect season_with("", "\"matches\": [{misspelled}]") fails json.Error { .. }
 }
 
 test "a list of children that makes no sense is refused" {
