@@ -4,6 +4,7 @@ import random
 import ./day
 import ./guarantee { Minutes }
 import ./hand_sheets { careless_sheet, sheet_by_hand }
+import ./helpers { refusal_from }
 import ./model {
   Goal, add_match, daily_limits, end_of, entrances_while_away, follow, goal_by_minute, is_there,
   kickoff_of, period_of, read_sheet,
@@ -12,7 +13,7 @@ import ./plan
 import ./problem { BadMatch }
 import ./report { Report, Standing }
 import ./samples { random_changing_team, random_day, random_fixture, random_slip, random_team }
-import ./season { PlayedMatch, Season }
+import ./season { PlayedMatch }
 import ./tally { Tally }
 
 test "every plan keeps the rules, and every report matches the model" (seed: u32) {
@@ -156,21 +157,18 @@ test "a sheet is refused just when a substitute is away, or its keeper is while 
     fixture = random_fixture(edit rng, team, 2)
     sheet = careless_sheet(edit rng, team, fixture)
     team.matches = [PlayedMatch.new(fixture, sheet)]
+    refusal = refusal_from(() => { _ = report.check(team) })
+    blamed = "the match on {fixture.date} at {fixture.kickoff()}"
     first = goal_by_minute(team, fixture, sheet).first_where(goal => goal.stand_in is not none)
     if first is some(Goal { at, keeper: some(keeper), .. }) {
       expect read_sheet(team, fixture, sheet) is none
-      expect problem_with(team) == "{keeper} is in goal at {at}, but isn't available"
+      expect refusal == "{blamed}: {keeper} is in goal at {at}, but isn't available"
     } else if entrances_while_away(fixture, sheet).first() is some((name, at)) {
       expect read_sheet(team, fixture, sheet) is none
-      expect problem_with(team) == "{name} comes on at {at}, but isn't available"
+      expect refusal == "{blamed}: {name} comes on at {at}, but isn't available"
     } else {
       expect read_sheet(team, fixture, sheet)?.values()
         == report.check(team).matches[0].lines.map(line => line.tally)
     }
   }
-}
-
-fn problem_with(team: Season) -> Text? {
-  _ = report.check(team) catch bad { return "{bad.problem}" }
-  none
 }

@@ -1,11 +1,7 @@
 import ./guarantee { Policy }
-import ./helpers { at, fixture_from, fixture_on, four_children }
+import ./helpers { at, fixture_from, fixture_on, four_children, minutes_played }
 import ./season { Child }
 import ./sheet { Substitution, TeamSheet }
-
-fn minutes_played(drafted: Plan) -> List<Int> {
-  drafted.match_report().lines.map(line => Int(line.tally.played))
-}
 
 // One at a time, the two would play all of the first three matches, and none of the fourth.
 test "children who are behind still get their share of the day's last match" {

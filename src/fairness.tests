@@ -7,7 +7,7 @@ import ./day
 import ./fixture { Arrival, Fixture, Period, TimeAway }
 import ./guarantee { Policy }
 import ./hand_sheets { sheet_by_hand }
-import ./helpers { two_halves }
+import ./helpers { march, two_halves }
 import ./model { daily_limits, is_there, minutes_of_play, period_of }
 import ./plan { Plan }
 import ./report { Standing }
@@ -103,7 +103,7 @@ fn small_match(seed: u32) -> SmallDay {
 // The daily limits add up to little more than the minutes that the team needs.
 fn tight_match(seed: u32) -> SmallDay {
   var rng = random.new(seed), team = small_team(edit rng)
-  fixture = small_fixture(edit rng, team, time.Date { year: 2027, month: 3, day: 6 })
+  fixture = small_fixture(edit rng, team, march(6))
   share = fixture.periods[0].minutes * team.policy.team_size / team.children.size
   for edit child in team.children { child.daily_limit = rng.between(share / 2, share * 2) }
   SmallDay.new(team, [fixture])

@@ -1,6 +1,6 @@
 import json
 import random
-import ./helpers { four_children }
+import ./helpers { four_children, march, refusal_from }
 import ./plan
 import ./problem { BadMatch }
 import ./report
@@ -28,7 +28,7 @@ fn random_span(edit rng: random.Rng, kickoff: Int) -> (Time, Time) {
 fn fixture_with_times(edit rng: random.Rng, kickoff: Int) -> (Fixture, List<Time>) {
   var times = List<Time>()
   var drawn = Fixture {
-    date: time.Date { year: 2027, month: 3, day: 6 },
+    date: march(6),
     periods: [0, 15].map(after => Period { start: Time { minute: kickoff + after }, minutes: 10 }),
     running_clock: true,
     ended_at: if rng.chance(0.3) { random_time(edit rng, kickoff) } else { none },
@@ -53,11 +53,6 @@ fn fixture_with_times(edit rng: random.Rng, kickoff: Int) -> (Fixture, List<Time
   }
 
   (drawn, times)
-}
-
-fn refusal_from<E: Shown>(attempt: fn() fails E) -> Text? {
-  attempt() catch e { return "{e}" }
-  none
 }
 
 test "a match is refused just when a time is too early, and the earliest is named" (seed: u32) {

@@ -1,10 +1,14 @@
 // Helpers that the tests share. In each, `more` is any other fields as JSON, with no leading comma.
 import json
+import time
 import ./clock { Time }
 import ./fixture { Fixture }
+import ./plan { Plan }
 import ./season { Season }
 
 pub fn at(text: Str) -> Time { Time.read(text) else panic("a test's time is valid") }
+
+pub fn march(day: Int) -> time.Date { time.Date { year: 2027, month: 3, day } }
 
 pub fn after_comma(more: Str) -> Text {
   if more.is_empty() { "" } else { ", {more}" }
@@ -53,4 +57,14 @@ pub fn played_by(keeper: Str, other: Str, day: Int, start: Str = "10:00", more: 
 // The match that `match_on` gives, ready to be planned.
 pub fn fixture_on(day: Int, start: Str, more: Str = "") -> Fixture {
   json.decode_strict<Fixture>(match_on(day, start, more))
+}
+
+pub fn minutes_played(drafted: Plan) -> List<Int> {
+  drafted.match_report().lines.map(line => Int(line.tally.played))
+}
+
+// The message that the attempt fails with, if it does.
+pub fn refusal_from<E: Shown>(attempt: fn() fails E) -> Text? {
+  attempt() catch e { return "{e}" }
+  none
 }

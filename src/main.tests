@@ -1,7 +1,6 @@
 // These tests run the real main on a simulated machine.
-import time
 import server/scenarios { CommandResult, run_command }
-import ./helpers { after_comma, fixture_on, four_children, played_by }
+import ./helpers { after_comma, fixture_on, four_children, march, played_by }
 import ./plan
 import ./season { PlayedMatch }
 
@@ -363,7 +362,7 @@ test "the day's table has just that day's team and matches, with called-off ones
   var team = four_children(played, `"daily_limit": 30`)
   team.next = fixture_on(6, "11:00")
   team.later = [fixture_on(6, "10:00", called_off)]
-  team.children[3].left = time.Date { year: 2027, month: 3, day: 5 }
+  team.children[3].left = march(5)
   expect plan_day(team, DayOptions { json: false }).contains("""
     Day, if the plan is followed
     Child  09:00  10:00  11:00  13:00  Total  Left

@@ -1,12 +1,12 @@
 // Draws ordinary days that are known to allow everyone their share, because each is made from a
 // plan that does, and most daily limits are just the minutes of that plan.
 import random
-import time
 import ./clock { Length, Time, minutes_in_day }
 import ./day
 import ./fixture { Fixture, Period }
 import ./guarantee { Policy }
 import ./hand_sheets { sheet_by_hand }
+import ./helpers { march }
 import ./model { period_of }
 import ./report { Standing }
 import ./samples { known_match, random_fixture, random_periods }
@@ -15,7 +15,7 @@ import ./season { Child, PlayedMatch, Season }
 // The periods are measured in spells, and every spell has that many minutes.
 fn match_of(periods: [Int], spell: Int, kickoff: Int) -> Fixture {
   Fixture {
-    date: time.Date { year: 2027, month: 3, day: 6 },
+    date: march(6),
     periods: List.filled_by(periods.size, at => {
       Period {
         start: Time { minute: kickoff + periods[..at].sum() * spell },

@@ -1,19 +1,19 @@
 import ./fixture { Arrival, TimeAway }
 import ./guarantee { Minutes, Policy }
-import ./helpers { at, fixture_from, fixture_on, four_children, played_by, two_halves }
+import ./helpers {
+  at, fixture_from, fixture_on, four_children, march, minutes_played, played_by, two_halves,
+}
 import ./season { Child, PlayedMatch }
 
 fn plan_after(matches: [Text], next: Fixture, policy: Str = "") -> Plan {
   for_match(four_children(matches, policy), next)
 }
 
-fn Plan.played(self) -> List<Int> { @match_report().lines.map(line => Int(line.tally.played)) }
-
 fn Plan.behind(self) -> List<Minutes> { @after.standings.values().map(standing => standing.behind) }
 
 test "a first match is shared equally, with changes only at its breaks" {
   plan = plan_after([], fixture_on(6, "10:00"))
-  expect plan.played() == [20, 20, 20, 20]
+  expect minutes_played(plan) == [20, 20, 20, 20]
   expect plan.changes().all(change => change.is_at_break)
 }
 
@@ -21,36 +21,38 @@ test "an absent child's minutes make up the largest shortfall" {
   late = `"arrivals": [{"child": "Cy", "at": "10:30"}]`
   first = played_by("Ana", "Ben", 6, more: late)
   plan = plan_after([first], fixture_on(13, "10:00", `"absences": [{"child": "Ana"}]`))
-  expect plan.played() == [0, 20, 20, 40]
+  expect minutes_played(plan) == [0, 20, 20, 40]
   expect plan.behind() == [0, 0, 5, 0]
 }
 
 test "a late child gets their share of what is left" {
   plan = plan_after([], fixture_on(6, "10:00", `"arrivals": [{"child": "Di", "at": "10:25"}]`))
-  expect plan.played()[3] == 10
+  expect minutes_played(plan)[3] == 10
   expect plan.behind() == [0, 0, 0, 0]
 }
 
 test "a shortened match is shared equally too" {
-  expect plan_after([], fixture_on(6, "10:00", `"ended_at": "10:20"`)).played() == [10, 10, 10, 10]
+  expect minutes_played(plan_after([], fixture_on(6, "10:00", `"ended_at": "10:20"`)))
+    == [10, 10, 10, 10]
 }
 
 test "earlier matches of a tournament use up the daily limit" {
   first = played_by("Ana", "Ben", 6)
-  expect plan_after([first], fixture_on(6, "12:00"), `"daily_limit": 40`).played() == [0, 0, 40, 40]
-  expect plan_after([first], fixture_on(7, "12:00"), `"daily_limit": 40`).played()
+  expect minutes_played(plan_after([first], fixture_on(6, "12:00"), `"daily_limit": 40`))
+    == [0, 0, 40, 40]
+  expect minutes_played(plan_after([first], fixture_on(7, "12:00"), `"daily_limit": 40`))
     == [20, 20, 20, 20]
 }
 
 test "a child's own limit applies when it is the lower" {
   var team = four_children([], `"daily_limit": 60`)
   team.children[0].daily_limit = 15
-  expect for_match(team, fixture_on(6, "10:00")).played()[0] == 10
+  expect minutes_played(for_match(team, fixture_on(6, "10:00")))[0] == 10
 }
 
 test "a player who has to come off between breaks is replaced" {
   plan = plan_after([], fixture_on(6, "10:00", `"ended_at": "10:10"`), `"daily_limit": 6`)
-  expect plan.played().sorted() == [4, 4, 6, 6]
+  expect minutes_played(plan).sorted() == [4, 4, 6, 6]
   expect plan.changes().map(change => change.is_at_break) == [true, false]
 }
 
@@ -77,7 +79,7 @@ test "keeping the team full comes before changing only at breaks" {
   away = `"absences": [{"child": "Ben", "from": "10:05"}, {"child": "Di"}]`
   var team = four_children([])
   team.children[0].daily_limit = 10
-  expect for_match(team, fixture_on(6, "10:00", away)).played() == [10, 5, 40, 0]
+  expect minutes_played(for_match(team, fixture_on(6, "10:00", away))) == [10, 5, 40, 0]
 }
 
 // Di has to be on until she leaves, and then Ana and Ben have just enough to finish the match.
@@ -86,7 +88,7 @@ test "a child who leaves early plays until then, if the team would otherwise end
   var team = four_children([])
   team.children[0].daily_limit = 5
   team.children[1].daily_limit = 10
-  expect for_match(team, next).played() == [5, 10, 40, 25]
+  expect minutes_played(for_match(team, next)) == [5, 10, 40, 25]
 }
 
 test "the team is kept full when the daily limits leave just enough minutes" {
@@ -95,7 +97,7 @@ test "the team is kept full when the daily limits leave just enough minutes" {
   team.children[0].daily_limit = 14
   team.children[1].daily_limit = 36
   team.children[2].daily_limit = 30
-  expect for_match(team, next).played() == [14, 36, 30, 0]
+  expect minutes_played(for_match(team, next)) == [14, 36, 30, 0]
 }
 
 // Starting Cy would give her five minutes, but then Ben would have to keep goal for the other 35.
@@ -108,7 +110,7 @@ test "keeping to the goal limit comes before giving everyone some time" {
   )
   var team = four_children([], `"goal_limit": 30`)
   team.policy.team_size = 1
-  expect for_match(team, next).played() == [20, 30, 0, 0]
+  expect minutes_played(for_match(team, next)) == [20, 30, 0, 0]
 }
 
 // The names are those of the keepers in turn, each with the time that they go in goal.
@@ -133,13 +135,13 @@ test "a keeper who is injured is replaced at once, and doesn't take the goal bac
     + `"absences": [{"child": "Cy"}, {"child": "Di"}]`
   plan = plan_after([], fixture_on(6, "10:00", away), one_keeper)
   expect plan.keepers() == "10:00 Ana, 10:05 Ben"
-  expect plan.played() == [37, 38, 0, 0]
+  expect minutes_played(plan) == [37, 38, 0, 0]
 }
 
 test "if a period is longer than the daily limit, a keeper stays until they reach it" {
   plan = plan_after([], fixture_on(6, "10:00"), one_keeper + `, "daily_limit": 30`)
   expect plan.keepers().split(',').map(turn => turn.trim().first_bytes(5)) == ["10:00", "10:30"]
-  expect plan.played().sum() == 80 and plan.played().all(minutes => minutes <= 30)
+  expect minutes_played(plan).sum() == 80 and minutes_played(plan).all(minutes => minutes <= 30)
 }
 
 // Ana could keep all of the first half, but then nobody would be left for the second.
@@ -159,12 +161,12 @@ test "a keeper who could play on isn't rested to save their minutes" {
     + `"absences": [{"child": "Ben", "from": "10:20"}, {"child": "Cy"}, {"child": "Di"}]`
   var team = four_children([], one_keeper + `, "daily_limit": 30`)
   team.policy.team_size = 1
-  expect for_match(team, fixture_on(6, "10:00", away)).played() == [30, 0, 0, 0]
+  expect minutes_played(for_match(team, fixture_on(6, "10:00", away))) == [30, 0, 0, 0]
 }
 
 test "a child who has left the team isn't picked" {
   var team = four_children([])
-  team.children[0].left = time.Date { year: 2027, month: 3, day: 5 }
+  team.children[0].left = march(5)
   expect not for_match(team, fixture_on(6, "10:00")).sheet().names().has("Ana")
 }
 
@@ -187,7 +189,7 @@ test "the next match has to come after those that were played, and name only the
 
 test "the next match may be before one that was called off" {
   called_off = played_by("Ana", "Ben", each(6, 13), "14:00", `"ended_at": "09:00"`)
-  expect plan_after([called_off], fixture_on(6, "10:00")).played() == [20, 20, 20, 20]
+  expect minutes_played(plan_after([called_off], fixture_on(6, "10:00"))) == [20, 20, 20, 20]
 }
 
 test "a team that follows its plans all season is never short, and shares time and goal evenly" {
@@ -203,7 +205,7 @@ test "a team that follows its plans all season is never short, and shares time a
       `"periods": [{"start": "10:00", "minutes": 25, "breaks": [12]},`
         + `{"start": "10:30", "minutes": 25, "breaks": [12]}]`
     )
-    next.date = time.Date { year: 2027, month: 3, day }
+    next.date = march(day)
     next.arrivals = [Arrival { child: "child {day}", at: at("10:08") }]
     next.absences = [TimeAway { child: "child {(day + 4) % 11}" }]
     plan = for_match(team, next)

@@ -1,6 +1,6 @@
 import random
 import ./fixture { Period }
-import ./helpers { four_children, played_by }
+import ./helpers { four_children, march, played_by }
 import ./model
 import ./plan
 import ./sheet { TeamSheet }
@@ -52,11 +52,7 @@ test "a limit changes nothing in the matches outside its dates" (limit: Length) 
   var limited = copy plain
   for edit child in limited.children {
     child.daily_limit = limit
-    if has_ended {
-      child.limit_until = time.Date { year: 2027, month: 3, day: 5 }
-    } else {
-      child.limit_from = time.Date { year: 2027, month: 3, day: 21 }
-    }
+    if has_ended { child.limit_until = march(5) } else { child.limit_from = march(21) }
   }
 
   expect check(limited) == check(plain)
@@ -79,7 +75,7 @@ test "an injured child may stay on the sheet outfield, or in goal if nobody else
 
 test "a child is owed nothing from before they joined, and can't have played then" {
   var team = four_children([played_by("Ana", "Ben", 6), played_by("Ana", "Ben", 13)])
-  team.children[3].joined = time.Date { year: 2027, month: 3, day: 7 }
+  team.children[3].joined = march(7)
   expect check(team).behind() == [0, 0, 40, 20]
 
   team.children[1].joined = team.children[3].joined
@@ -126,7 +122,7 @@ fn crowded_fixture(edit rng: random.Rng) -> Fixture {
   kickoff = 600 + rng.below(8) * 10
   ended_at = Time { minute: kickoff + rng.between(-1, 4) * 10 }
   Fixture {
-    date: time.Date { year: 2027, month: 3, day: rng.between(6, 7) },
+    date: march(rng.between(6, 7)),
     periods: [Period { start: Time { minute: kickoff }, minutes: rng.below(4) * 10 }],
     ended_at: if rng.chance(0.8) { ended_at } else { none },
   }

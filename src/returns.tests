@@ -1,11 +1,10 @@
 // Draws days on which time away reaches from one match into others, and compares the library with a
 // slow model of which matches to refuse.
 import random
-import time
 import ./clock { Time, end_of_day, start_of_day }
 import ./day
 import ./fixture { Arrival, Fixture, Period, Stoppage, TimeAway }
-import ./helpers { four_children }
+import ./helpers { four_children, march, refusal_from }
 import ./model { is_there, minutes_of_play, squad_for }
 import ./plan
 import ./report
@@ -15,7 +14,7 @@ import ./sheet { TeamSheet }
 // It has up to ten minutes of play, and time away may begin and end at any time that morning.
 fn short_match(edit rng: random.Rng, team: Season, day_of_month: Int, kickoff: Int) -> Fixture {
   var drawn = Fixture {
-    date: time.Date { year: 2027, month: 3, day: day_of_month },
+    date: march(day_of_month),
     periods: [Period { start: Time { minute: kickoff }, minutes: 10 }],
     stoppages: [
       Stoppage { from: Time { minute: kickoff }, until: Time { minute: kickoff + rng.below(4) } },
@@ -69,13 +68,9 @@ fn refusals(team: Season, fixtures: [Fixture]) -> List<Text> {
   messages
 }
 
-fn expect_verdict<E: Shown>(team: Season, compared: [Fixture], attempt: fn() fails E) {
-  attempt() catch e {
-    expect refusals(team, compared).has("{e}")
-    return
-  }
-
-  expect refusals(team, compared) == []
+fn expect_model_agrees(team: Season, compared: [Fixture], refusal: Text?) {
+  allowed = refusals(team, compared)
+  if refusal is some(message) { expect allowed.has(message) } else { expect allowed == [] }
 }
 
 test "a match is refused just when it has a child available too soon, and entries never are" (
@@ -83,7 +78,7 @@ test "a match is refused just when it has a child available too soon, and entrie
 ) {
   set_time_limit(120s)
   var rng = random.new(seed), team = four_children([])
-  team.children[2].left = time.Date { year: 2027, month: 3, day: 5 }
+  team.children[2].left = march(5)
   for _ in 0..10 {
     played: List<Fixture> = [
       short_match(edit rng, team, 6, 610),
@@ -98,9 +93,12 @@ test "a match is refused just when it has a child available too soon, and entrie
 
     later: List<Fixture> = [short_match(edit rng, team, 6, 630), called_off_match(edit rng, team)]
     team.matches = played.map(drawn => PlayedMatch.new(drawn, TeamSheet { starters: [] }))
-    expect_verdict(team, played, () => { _ = report.check(team) })
-    expect_verdict(team, played + [next], () => { _ = plan.for_match(team, next) })
-    expect_verdict(team, played + [next] + later, () => { _ = day.for_matches(team, next, later) })
+    of_report = refusal_from(() => { _ = report.check(team) })
+    of_match = refusal_from(() => { _ = plan.for_match(team, next) })
+    of_day = refusal_from(() => { _ = day.for_matches(team, next, later) })
+    expect_model_agrees(team, played, of_report)
+    expect_model_agrees(team, played + [next], of_match)
+    expect_model_agrees(team, played + [next] + later, of_day)
 
     planned = day.for_matches(team, next, later) catch _ { continue }
     team.matches += planned.entries()

@@ -5,6 +5,7 @@ import time
 import ./clock { Time }
 import ./fixture { Arrival, Fixture, Period, Stoppage, TimeAway }
 import ./guarantee { Policy }
+import ./helpers { march }
 import ./season { Child, Season }
 import ./sheet { Substitution, TeamSheet }
 
@@ -92,8 +93,6 @@ fn random_dates(edit rng: random.Rng, chance: F64) -> (time.Date?, time.Date?) {
   last = if rng.chance(chance) { rng.between(first else 1, 3) } else { none }
   (first.map(day => march(day)), last.map(day => march(day)))
 }
-
-fn march(day: Int) -> time.Date { time.Date { year: 2027, month: 3, day } }
 
 // A sheet as a coach might keep it by hand. It takes no notice of breaks, stoppages, limits or who
 // is away, it may leave the team short, and its times are listed in any order.

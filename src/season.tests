@@ -1,4 +1,4 @@
-import ./helpers { after_comma }
+import ./helpers { after_comma, march }
 
 fn season_with(children: Str, more: Str = "") -> Season {
   policy = `{"team_size": 2, "guarantee_percent": 50}`
@@ -31,5 +31,5 @@ test "a list of children that makes no sense is refused" {
 test "a child is in the squad from the day they join to the day they leave" {
   season = season_with(`{"name": "Ana", "joined": "2027-03-06", "left": "2027-03-07"}`)
   (day, size) = each((5, 0), (6, 1), (7, 1), (8, 0))
-  expect season.squad(time.Date { year: 2027, month: 3, day }).size == size
+  expect season.squad(march(day)).size == size
 }
