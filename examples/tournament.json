@@ -1,0 +1,36 @@
+{
+  "policy": {"team_size": 4, "guarantee_percent": 50, "daily_limit": 60, "keeper_per_period": true},
+  "children": [
+    {"name": "Ana"}, {"name": "Ben"}, {"name": "Cy"},
+    {"name": "Di"}, {"name": "Eli"}, {"name": "Flo"}
+  ],
+  "matches": [
+    {
+      "date": "2027-02-27",
+      "periods": [{"start": "10:00", "minutes": 20}, {"start": "10:25", "minutes": 20}],
+      "arrivals": [{"child": "Flo", "at": "10:15"}],
+      "starters": ["Ana", "Ben", "Cy", "Di"],
+      "keeper": "Ben",
+      "substitutions": [
+        {"at": "10:25", "off": ["Cy"], "on": ["Flo"], "keeper": "Di"},
+        {"at": "10:40", "off": ["Ben"], "on": ["Eli"]}
+      ]
+    }
+  ],
+  "next": {
+    "date": "2027-03-06",
+    "periods": [
+      {"start": "09:00", "minutes": 20, "breaks": [10]},
+      {"start": "09:25", "minutes": 20, "breaks": [10]}
+    ]
+  },
+  "later": [
+    {
+      "date": "2027-03-06",
+      "periods": [
+        {"start": "11:00", "minutes": 20, "breaks": [10]},
+        {"start": "11:25", "minutes": 20, "breaks": [10]}
+      ]
+    }
+  ]
+}
