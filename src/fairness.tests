@@ -116,7 +116,7 @@ fn small_day(seed: u32) -> SmallDay {
   earlier = random_fixture(edit rng, team, 0)
   team.matches.push(PlayedMatch.new(earlier, sheet_by_hand(edit rng, team, earlier)))
   is_same_day = rng.chance(0.3)
-  date = if is_same_day { earlier.date } else { time.Date { ..earlier.date, day: 6 } }
+  date = if is_same_day { earlier.date } else { march(6) }
   matches = rng.between(2, 3)
   fixtures = List.filled_by(matches, at => {
     spells = rng.between(1, if matches == 2 and at == 0 { 3 } else { 2 })
