@@ -41,7 +41,8 @@
   2. With `keeper_per_period`, hand the goal over the fewest times. It's handed over when a child takes it
      who wasn't the last to keep it in that period. So a keeper who can't finish a period may start it to
      keep the team full, but not for the sake of the goal limit or anyone's share.
-  3. Make the fewest changes between breaks. All who move in the same minute make one change.
+  3. Make the fewest changes between breaks. All who move in the same minute make one change. So a child
+     whose stay or daily limit doesn't cover a whole spell is left out of it, unless the team needs them.
   4. Keep to the goal limit in each match. The report says when it was passed.
   5. Give everyone who has a share of a match some of it.
   6. Leave the fewest credited minutes short of those shares, match by match.
@@ -62,7 +63,8 @@
   spare, a team can end short. That may be in an early match, which has no more claim to be full than a
   later one.
 
-### The order of matches
+### The times of matches
+- A break that falls in a stoppage is taken when play resumes. A stoppage doesn't start a new period.
 - A match has to end by midnight. Matches can't overlap, and the next one has to follow all the played ones.
 - A match that ends at its kickoff, or has an `ended_at` before it, is called off. It takes up no time, so
   it overlaps nothing and needn't follow anything, and a match in `later` may kick off before `next` if
