@@ -4,9 +4,10 @@ Fair Playing Minutes is for youth soccer coaches whose league promises every chi
 You keep the season in one file. The program tells you who has had less than their share, and drafts the
 substitutions for the next match, or for a whole tournament day, so that those furthest behind catch up.
 
-It's proved that a plan never picks a child who is listed as away, never takes one over a daily limit, and
-has a full team with one goalkeeper whenever enough children can play. That it shares the time out fairly
-is only tested, and a plan isn't always the best possible.
+It's proved that a plan never picks a child while they are listed as away, and never takes their recorded
+minutes over a daily limit. It's also proved to have a full team, with one goalkeeper, whenever enough
+children are there with minutes left. That it shares the time out fairly is only tested, and a plan isn't
+always the best possible.
 
 A coach needs this page as far as [Known limits](#known-limits). The rest is
 [for programmers](#for-programmers), and says in full what's proved and what's tested.
